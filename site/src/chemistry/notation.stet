@@ -9,8 +9,8 @@ import ./structure { Element, Structure, alpha_carbon, backbone_nitrogen, double
 // Only the program's own text is read, so a mistake in it is a bug.
 pub fn parse(notation: Str) -> Structure {
   var structure = Structure.bare(), current = alpha_carbon, order = single
-  var branch_points = List<Int>(), ring_starts = Map<Char, Int>()
-  ring_starts['0'] = backbone_nitrogen
+  var branch_points = List<Int>(), ring_starts = Map<Char, (Int, Int)>()
+  ring_starts['0'] = (backbone_nitrogen, single)
 
   for symbol in notation.chars {
     match symbol {
@@ -18,8 +18,9 @@ pub fn parse(notation: Str) -> Structure {
       '(' => branch_points.push(current)
       ')' => current = branch_points.pop() else panic("a branch ends that never began")
       '0'..='9' => {
-        start = ring_starts.get_or_insert(symbol, current)
-        if start != current { structure.set_order(start, current, order) }
+        // Either end of a ring's last bond can say that it's double.
+        (start, start_order) = ring_starts.get_or_insert(symbol, (current, order))
+        if start != current { structure.set_order(start, current, max(order, start_order)) }
         order = single
       }
       else => {
@@ -44,5 +45,6 @@ test "branches, double bonds and rings are read" {
   expect (amide.order(3, 4), amide.order(5, 3), amide.order(4, 5)) == (2, 1, 0)
 
   expect parse("C1CC=1").order(2, 4) == 2
+  expect parse("C=1CC1").order(2, 4) == 2
   expect parse("CCC0").neighbors(backbone_nitrogen) == [4]
 }

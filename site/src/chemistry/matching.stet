@@ -1,0 +1,79 @@
+// Decides whether two structures are the same molecule, whatever order their atoms were added in.
+import ./structure { Structure, backbone_size }
+
+// A pairing gives each atom of `a` its own partner in `b`, of the same element. The backbone's
+// atoms stay where they are, and any two atoms are bonded just as their partners are.
+pub spec fn is_pairing(a: Structure, b: Structure, partners: [Int]) -> Bool {
+  partners.size == a.atoms.size == b.atoms.size and is_pairing_so_far(a, b, partners)
+}
+
+spec fn is_pairing_so_far(a: Structure, b: Structure, partners: [Int]) -> Bool {
+  partners.size <= a.atoms.size and every atom in 0..partners.size {
+    0 <= partners[atom] < b.atoms.size
+      and a.atoms[atom] == b.atoms[partners[atom]]
+      and (atom >= backbone_size or partners[atom] == atom)
+      and every other in 0..atom {
+        partners[other] != partners[atom]
+          and a.order(other, atom) == b.order(partners[other], partners[atom])
+      }
+  }
+}
+
+pub spec fn are_same_molecule(a: Structure, b: Structure) -> Bool {
+  any partners: List<Int> { is_pairing(a, b, partners) }
+}
+
+pub fn are_same(a: Structure, b: Structure) -> Bool {
+  claim result == are_same_molecule(a, b)
+
+  find_pairing(a, b) is not none
+}
+
+pub fn find_pairing(a: Structure, b: Structure) -> List<Int>? {
+  claim if result is some(partners) { is_pairing(a, b, partners) }
+  claim (result is not none) == are_same_molecule(a, b)
+
+  if a.atoms.size != b.atoms.size { return none }
+  complete_pairing(a, b, [])
+}
+
+// Tries each partner for the next atom, and backs out of any choice that leads nowhere.
+fn complete_pairing(a: Structure, b: Structure, chosen: [Int]) -> List<Int>? {
+  proved require a.atoms.size == b.atoms.size and is_pairing_so_far(a, b, chosen)
+  claim if result is some(partners) { is_pairing(a, b, partners) }
+  claim if result is none {
+    every partners: List<Int> {
+      not (is_pairing(a, b, partners) and partners.starts_with(chosen))
+    }
+  }
+
+  claim terminates
+  decreases a.atoms.size - chosen.size
+
+  if chosen.size == a.atoms.size { return chosen.list() }
+  for partner in 0..b.atoms.size {
+    invariant every partners: List<Int> {
+      if is_pairing(a, b, partners) and partners.starts_with(chosen) {
+        partners[chosen.size] >= partner
+      }
+    }
+
+    if not can_be_next(a, b, chosen, partner) { continue }
+    if complete_pairing(a, b, chosen.list() + [partner]) is some(partners) { return partners }
+  }
+
+  none
+}
+
+fn can_be_next(a: Structure, b: Structure, chosen: [Int], partner: Int) -> Bool {
+  atom = chosen.size
+  if a.atoms[atom] != b.atoms[partner] or (atom < backbone_size and partner != atom) {
+    return false
+  }
+
+  for other, taken in chosen {
+    if taken == partner or a.order(other, atom) != b.order(taken, partner) { return false }
+  }
+
+  true
+}
