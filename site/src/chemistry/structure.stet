@@ -60,3 +60,35 @@ pub fn Structure.set_order(edit self, a: Int, b: Int, order: Int) {
   @bonds.retain(bond => not bond.joins(a, b))
   if order != unbonded { @bonds.push(Bond { from: min(a, b), to: max(a, b), order }) }
 }
+
+pub fn Structure.with_element(self, atom: Int, element: Element) -> Structure {
+  var changed = self
+  changed.atoms[atom] = element
+  changed
+}
+
+pub fn Structure.with_order(self, a: Int, b: Int, order: Int) -> Structure {
+  var changed = self
+  changed.set_order(a, b, order)
+  changed
+}
+
+// The same connections, with every bond made single.
+pub fn Structure.skeleton(self) -> Structure {
+  Structure { atoms: @atoms, bonds: @bonds.map(bond => Bond { ..bond, order: single }) }
+}
+
+// Takes an atom out, and moves each later one down a place. If the atom was a link between two
+// others, they're joined by a bond of order `bridge`, which closes the gap.
+pub fn Structure.without(self, atom: Int, bridge: Int = unbonded) -> Structure {
+  var rest = self
+  if @neighbors(atom) is [a, b] and @order(a, b) == unbonded { rest.set_order(a, b, bridge) }
+  rest.atoms.remove(atom)
+  rest.bonds.retain(bond => not bond.touches(atom))
+  for edit bond in rest.bonds {
+    if bond.from > atom { bond.from -= 1 }
+    if bond.to > atom { bond.to -= 1 }
+  }
+
+  rest
+}

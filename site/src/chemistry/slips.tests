@@ -1,0 +1,49 @@
+import ./acids { Acid }
+import ./notation { parse }
+
+fn slip(built: Str, acid: Acid) -> Slip? { find_slip(parse(built), acid.usual_drawing()) }
+
+test "an atom of the wrong element is found in both structures" {
+  expect slip("CS", :serine) == :wrong_element(3, 3)
+  expect slip("C(N)C", :threonine) == :wrong_element(3, 4)
+  expect slip("CC1=CNC=C1", :histidine) == :wrong_element(7, 7)
+}
+
+test "an atom too many or too few is found at a tip, in a chain or in a ring" {
+  expect slip("CC1=CC=CC=C1", :tyrosine) == :missing_atom(9)
+  expect slip("CCCN", :lysine) == :missing_atom(5)
+  expect slip("CCCCCN", :lysine) == :extra_atom(6)
+  expect slip("CCCC0", :proline) is some(:extra_atom(_))
+  expect slip("CC1=CC=CC1", :phenylalanine) is some(:missing_atom(_))
+  expect slip("", :alanine) == :missing_atom(2)
+  expect slip("C", :glycine) == :extra_atom(2)
+}
+
+test "an atom in the wrong place is found" {
+  expect slip("C(C)CC", :leucine) is some(:misplaced_atom(3, _))
+  expect slip("CC1=CC(O)=CC=C1", :tyrosine) == :misplaced_atom(6, 9)
+}
+
+test "a mistake in the bonds alone isn't blamed on an atom" {
+  expect slip("CC(O)O", :aspartate) == :double_bonds
+  expect slip("CC(=N)O", :asparagine) == :double_bonds
+  expect slip("CC1CCCCC1", :phenylalanine) == :double_bonds
+  expect slip("CCC", :proline) == :missing_bond(Bond { from: 1, to: 4, order: 1 })
+  expect slip("C1CC1", :valine) is some(:extra_bond(_))
+}
+
+test "two mistakes aren't a slip" {
+  expect slip("CCN", :lysine) is none
+  expect slip("CCCO", :lysine) is none
+  expect slip("CC1CCCCC1", :tyrosine) is none
+}
+
+test "any atom that's added to a real side chain is noticed" (acid: Acid, element: Element) {
+  real = acid.usual_drawing()
+  for parent in 0..real.atoms.size {
+    var built = copy real
+    _ = built.grow(parent, element)
+    expect find_slip(built, real) is some(:extra_atom(_))
+    expect find_slip(real, built) is some(:missing_atom(_))
+  }
+}
