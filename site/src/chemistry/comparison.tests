@@ -1,0 +1,50 @@
+import ./notation { parse }
+import ./structure { Element }
+
+fn shared(built: Str, acid: Acid) -> Int { compare(parse(built), acid).shared.size }
+
+test "shared atoms are counted outward from the backbone" {
+  expect shared("CCCCN", :lysine) == 5
+  expect shared("CCCCN", :methionine) == 2
+  expect shared("OCCCC", :lysine) == 0
+  expect shared("C(C)CC", :leucine) == 3
+  expect shared("CCCCCCCC", :phenylalanine) == 7  // The chain winds right round the ring.
+  expect shared("CC1=CC=CC=C1", :tryptophan) == 7
+  expect shared("C(C)CCCN", :lysine) == 5  // The first branch is a dead end.
+}
+
+test "the nearest come first: the same, then a slip, then by how much is shared" {
+  ranked = compare_with_all(parse("CC(=O)N"))
+  expect ranked[..4].map(it => it.acid) == [:asparagine, :aspartate, :glutamine, :valine]
+  expect ranked[..4].map(it => it.percent_shared()) == [100, 75, 40, 50]
+  expect ranked[0].closeness == :same and ranked[3].closeness == :apart
+  expect ranked[19].acid == :glycine
+}
+
+test "a slip is found against whichever ring drawing the learner was using" {
+  expect compare(parse("CC1=COC2=CC=CC=C12"), :tryptophan).closeness is :slip(:wrong_element(5, _))
+  expect compare(parse("CC1=COC2=C1C=CC=C2"), :tryptophan).closeness is :slip(:wrong_element(5, _))
+}
+
+test "these are all the real side chains that are one atom apart" {
+  var pairs = List<Text>()
+  for a in Acid.all {
+    for b in Acid.all {
+      if a.letter < b.letter and compare(a.usual_drawing(), b).closeness is :slip(_) {
+        pairs.push("{a.letter}{b.letter}")
+      }
+    }
+  }
+
+  expect pairs.sorted().join(" ") == "AC AG AS CS DE DN EQ FY IL IV LV NQ ST TV"
+}
+
+test "the overlap is the same size from either side" (steps: List<(u8, Element)>, acid: Acid) {
+  var built = Structure.bare()
+  for (parent, element) in steps.first_items(8) {
+    _ = built.grow(Int(parent) % built.atoms.size, element)
+  }
+
+  real = acid.usual_drawing()
+  expect shared_atoms(built, real).size == shared_atoms(real, built).size
+}
