@@ -1,0 +1,151 @@
+// What the learner has shown so far. Time is counted in turns, one for each round of the drill.
+import json { Json }
+import ../chemistry/acids { Acid }
+import ./answer { Answer }
+
+pub const streak_to_know = 2
+
+// A confused pair comes back almost at once. If that doesn't settle it, it gets a longer rest.
+const turns_until_pair = 2
+const turns_between_pairs = 6
+
+// `streak` counts the right answers in a row that had no help, and `misses` the wrong ones in a
+// row.
+pub data Card {
+  tries: Size = 0,
+  rights: Size = 0,
+  streak: Size = 0,
+  misses: Size = 0,
+  asked_at: Size = 0,
+}
+
+pub table Standing | label: Str {
+  known            | "Known"
+  learning         | "Learning"
+  shaky            | "Shaky"
+  unseen           | "Not yet asked"
+}
+
+pub fn Card.standing(self) -> Standing {
+  if @misses > 0 { return :shaky }
+  if @tries == 0 { return :unseen }
+  if @streak >= streak_to_know { :known } else { :learning }
+}
+
+// Two different amino acids, in a fixed order, so that it doesn't matter which was taken for which.
+pub data Pair { first: Acid, second: Acid } where Int(first) < Int(second)
+
+pub fn Pair.new(a: Acid, b: Acid) -> Pair {
+  require a != b
+  claim (result.first, result.second) == (a, b) or (result.first, result.second) == (b, a)
+
+  if Int(a) < Int(b) { Pair { first: a, second: b } } else { Pair { first: b, second: a } }
+}
+
+// `due` is the turn at which the pair should come back. It's none once they've been told apart.
+pub data MixUp { times: Size, due: Size? }
+
+pub data Progress {
+  turn: Size = 0,
+  cards: Map<Acid, Card> = Map(),
+  mix_ups: Map<Pair, MixUp> = Map(),
+}
+
+pub Progress is Json
+
+pub fn Progress.card(self, acid: Acid) -> Card { @cards.get(acid) else Card {} }
+
+pub fn Progress.count(self, standing: Standing) -> Int {
+  Acid.all.count(acid => @card(acid).standing() == standing)
+}
+
+pub fn Progress.times_confused(self, pair: Pair) -> Int { @mix_ups.get(pair)?.times else 0 }
+
+pub fn Progress.is_unsettled(self, pair: Pair) -> Bool { @mix_ups.get(pair)?.due is not none }
+
+// Whether one of the pair was asked for, and the other was built.
+spec fn confuses(answer: Answer, pair: Pair) -> Bool {
+  (answer.question.acid == pair.first and answer.outcome() == :mixed_up(pair.second))
+    or (answer.question.acid == pair.second and answer.outcome() == :mixed_up(pair.first))
+}
+
+// A round has one answer, or two if a pair was asked side by side.
+pub fn Progress.record_round(edit self, answers: [Answer]) {
+  // Each mix-up is counted once, between the right two names, and nothing else is counted as one.
+  claim every pair: Pair {
+    @times_confused(pair) == old @times_confused(pair) + answers.count(it => confuses(it, pair))
+  }
+
+  claim every pair: Pair {
+    if answers.any(it => confuses(it, pair)) { @is_unsettled(pair) }
+  }
+
+  // A pair is only let go when both were built side by side, rightly and with no help.
+  claim every pair: Pair {
+    if old @is_unsettled(pair) and not @is_unsettled(pair) {
+      pair_asked(answers) == pair
+        and answers.all(it => it.outcome() == :right and not it.question.has_help())
+    }
+  }
+
+  if pair_asked(answers) is some(pair) and edit @mix_ups.get(pair) is some(mix_up) {
+    is_told_apart = answers.all(it => it.outcome() == :right and not it.question.has_help())
+    mix_up.due = if is_told_apart { none } else { @turn + turns_between_pairs }
+  }
+
+  spec before = self
+  for at, answer in answers {
+    invariant every pair: Pair {
+      @times_confused(pair)
+          == before.times_confused(pair) + answers[..at].count(it => confuses(it, pair))
+        and @is_unsettled(pair)
+          == (before.is_unsettled(pair) or answers[..at].any(it => confuses(it, pair)))
+    }
+
+    @record_answer(answer)
+  }
+
+  @turn += 1
+}
+
+fn pair_asked(answers: [Answer]) -> Pair? {
+  [a, b] = answers else return none
+  if a.question.acid == b.question.acid { none } else { Pair(a.question.acid, b.question.acid) }
+}
+
+fn Progress.record_answer(edit self, answer: Answer) {
+  claim (@card(answer.question.acid).standing() == :shaky) == (answer.outcome() != :right)
+  claim every other: Acid {
+    other == answer.question.acid or @card(other) == old @card(other)
+  }
+
+  claim every pair: Pair {
+    if confuses(answer, pair) {
+      @times_confused(pair) == old @times_confused(pair) + 1 and @is_unsettled(pair)
+    } else {
+      @mix_ups.get(pair) == (old @mix_ups).get(pair)
+    }
+  }
+
+  acid = answer.question.acid
+  outcome = answer.outcome()
+  @cards[acid] = @card(acid).after(outcome == :right, answer.question.has_help(), @turn)
+  if outcome is :mixed_up(other) { @record_mix_up(Pair(acid, other)) }
+}
+
+fn Progress.record_mix_up(edit self, pair: Pair) {
+  @mix_ups[pair] = MixUp { times: @times_confused(pair) + 1, due: @turn + turns_until_pair }
+}
+
+fn Card.after(self, is_right: Bool, had_help: Bool, turn: Size) -> Card {
+  // Help never counts toward knowing an amino acid from memory.
+  claim if had_help { result.standing() != :known }
+
+  Card {
+    tries: @tries + 1,
+    rights: @rights + if is_right { 1 } else { 0 },
+    streak: if is_right and not had_help { @streak + 1 } else { 0 },
+    misses: if is_right { 0 } else { @misses + 1 },
+    asked_at: turn,
+  }
+}

@@ -1,0 +1,50 @@
+import ../chemistry/notation { parse }
+import ./answer { Question }
+
+fn answer(asked: Acid, built: Str, head_start: Int? = none) -> Answer {
+  Answer { question: Question { acid: asked, head_start }, built: parse(built) }
+}
+
+test "building another amino acid is a mix-up, whichever way round" {
+  var progress = Progress {}
+  progress.record_round([answer(:leucine, "C(C)CC")])
+  progress.record_round([answer(:isoleucine, "CC(C)C")])
+  expect progress.mix_ups.keys() == [Pair(:isoleucine, :leucine)]
+  expect progress.times_confused(Pair(:leucine, :isoleucine)) == 2
+}
+
+test "a near miss and giving up make it shaky, and aren't mix-ups" {
+  var progress = Progress {}
+  progress.record_round([answer(:lysine, "CCCN")])
+  progress.record_round([Answer { question: Question { acid: :serine }, built: none }])
+  expect progress.mix_ups.size == 0
+  expect Standing.all.map(standing => progress.count(standing)) == [0, 0, 2, 18]
+}
+
+test "it takes two right answers in a row, with no help, to know one" {
+  var progress = Progress {}, standings = List<Standing>()
+  for (built, help) in [("CO", none), ("CN", none), ("CO", some(1)), ("CO", none), ("CO", none)] {
+    progress.record_round([answer(:serine, built, head_start: help)])
+    standings.push(progress.card(:serine).standing())
+  }
+
+  expect standings == [:learning, :shaky, :learning, :learning, :known]
+  expect (progress.card(:serine).rights, progress.card(:serine).tries) == (4, 5)
+}
+
+test "a pair is settled by building both side by side with no help, until it's confused again" {
+  pair = Pair(:serine, :cysteine)
+  var progress = Progress {}
+  progress.record_round([answer(:serine, "CS")])
+  progress.record_round([answer(:serine, "CO")])
+  progress.record_round([answer(:serine, "CO", head_start: 1), answer(:cysteine, "CS")])
+  progress.record_round([answer(:serine, "CO"), answer(:cysteine, "CN")])
+  expect progress.is_unsettled(pair)
+
+  progress.record_round([answer(:serine, "CO"), answer(:cysteine, "CS")])
+  expect not progress.is_unsettled(pair) and progress.times_confused(pair) == 1
+
+  progress.record_round([answer(:serine, "CS"), answer(:cysteine, "CO")])
+  expect progress.is_unsettled(pair) and progress.times_confused(pair) == 3
+  expect json.try_decode<Progress>(json.encode(progress)) == progress
+}
