@@ -1,0 +1,106 @@
+// Chooses what to ask next, and how much help to give.
+import json { Json }
+import ../chemistry/acids { Acid }
+import ./answer { Cue, Question }
+import ./progress { Card, Pair, Progress }
+
+pub type Topic = one(Acid) | two(Pair)
+
+pub fn Topic.acids(self) -> List<Acid> {
+  match self {
+    :one(acid) => [acid]
+    :two(pair) => [pair.first, pair.second]
+  }
+}
+
+// The longer the streak, the more turns go by before an amino acid is asked again.
+table rest_after(streak: Int) -> Int {
+  0    => 4
+  1    => 10
+  2    => 25
+  else => 60
+}
+
+const rest_when_shaky = 3
+
+// It's none for an amino acid that's never been asked, and for a pair that isn't confused.
+pub fn due_turn(progress: Progress, topic: Topic) -> Int? {
+  match topic {
+    :two(pair) => try progress.mix_ups.get(pair)?.due
+    :one(acid) => {
+      card = progress.card(acid)
+      match card.standing() {
+        :unseen => none
+        :shaky => card.asked_at + rest_when_shaky
+        else => card.asked_at + rest_after(card.streak)
+      }
+    }
+  }
+}
+
+// Reviews come before anything new, so a learner who's struggling isn't given more to hold.
+pub fn next_topic(progress: Progress) -> Topic {
+  // Whatever is due is never passed over for something that has waited less.
+  claim every topic: Topic {
+    if due_turn(progress, topic) is some(due) and due <= progress.turn {
+      due_turn(progress, result) is some(chosen) and chosen <= due
+    }
+  }
+
+  claim if result is :two(pair) { progress.is_unsettled(pair) }
+
+  if earliest_due(progress) is some((topic, due)) and due <= progress.turn { return topic }
+  unseen = Acid.all.first_where(acid => progress.card(acid).standing() == :unseen)
+  longest_ago = Acid.all.min_by(acid => progress.card(acid).asked_at)
+  :one(unseen else longest_ago else panic("there are twenty"))
+}
+
+// A pair wins a tie.
+fn earliest_due(progress: Progress) -> (Topic, Int)? {
+  claim if result is some((topic, due)) { due_turn(progress, topic) == due }
+  claim every topic: Topic {
+    if due_turn(progress, topic) is some(due) { result is some((_, earliest)) and earliest <= due }
+  }
+
+  topics =
+    progress.mix_ups.keys().map(pair => Topic.two(pair)) + Acid.all.map(acid => Topic.one(acid))
+  topic = try topics.min_by(it => due_turn(progress, it) else Int.max_value())
+  (topic, try due_turn(progress, topic))
+}
+
+pub table Asking | label: Str {
+  mixed          | "Both"
+  names          | "Names"
+  letters        | "Letters"
+}
+
+pub Asking is Json
+
+pub fn question_for(progress: Progress, acid: Acid, asking: Asking) -> Question {
+  claim result.acid == acid
+  claim result.has_help() == (progress.card(acid).standing() == :shaky)
+
+  card = progress.card(acid)
+  size = acid.usual_drawing().side_size()
+  head_start = if card.misses > 0 { some(atoms_to_give(size, card.misses)) } else { none }
+  Question { acid, cue: cue_for(card, asking), head_start }
+}
+
+// Names and letters take turns, so an amino acid that's known has been built from each.
+fn cue_for(card: Card, asking: Asking) -> Cue {
+  match asking {
+    :names => :name
+    :letters => :letter
+    :mixed => if card.streak % 2 == 1 { :letter } else { :name }
+  }
+}
+
+// Half of a side chain is given after one miss, and three quarters after more.
+fn atoms_to_give(size: Int, misses: Int) -> Int {
+  // Something is given, and something is always left to do. Glycine and alanine are too small for
+  // both.
+  claim if size >= 2 { 0 < result < size }
+  claim if 0 <= size < 2 { result == 0 }
+
+  if misses == 1 { size / 2 } else { size * 3 / 4 }
+}

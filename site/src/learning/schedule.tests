@@ -1,0 +1,59 @@
+import ./answer { Answer }
+
+// Plays the next round. The learner builds whichever amino acid `recall` takes each question for.
+fn play(edit progress: Progress, recall: fn(Acid) -> Acid?) -> Topic {
+  topic = next_topic(progress)
+  answers = topic.acids().map(acid => Answer {
+    question: question_for(progress, acid, :mixed),
+    built: recall(acid).map(it => it.usual_drawing()),
+  })
+
+  progress.record_round(answers)
+  topic
+}
+
+test "a learner who's always right knows all twenty within 60 rounds, and never gets a repeat" {
+  var progress = Progress {}, topics = List<Topic>()
+  for _ in 0..60 { topics.push(play(edit progress, acid => acid)) }
+  expect progress.count(:known) == 20
+  expect every at in 1..60 { topics[at] != topics[at - 1] }
+}
+
+test "a confused pair returns after one other round, and again until it's told apart unaided" {
+  var progress = Progress {}
+  _ = play(edit progress, _ => :cysteine)
+
+  pair = Pair(:serine, :cysteine)
+  var pair_turns = List<Int>()
+  for turn in 1..60 {
+    if play(edit progress, acid => acid) == :two(pair) { pair_turns.push(turn) }
+  }
+
+  expect pair_turns == [2, 8]
+}
+
+test "a missed amino acid returns after two other rounds, with more help each time" {
+  var progress = Progress {}, head_starts = List<(Int, Int?)>()
+  for turn in 0..7 {
+    question = question_for(progress, :serine, :mixed)
+    if play(edit progress, acid => if acid == :serine { none } else { acid }) == :one(:serine) {
+      head_starts.push((turn, question.head_start))
+    }
+  }
+
+  expect head_starts == [(0, none), (3, 1), (6, 1)]
+  expect [1, 2, 9].map(misses => atoms_to_give(10, misses)) == [5, 7, 7]
+}
+
+test "whatever went wrong before, right answers clear it all" (mistakes: List<Acid?>) {
+  var progress = Progress {}
+  for mistake in mistakes.first_items(20) { _ = play(edit progress, _ => mistake) }
+  for _ in 0..200 { _ = play(edit progress, acid => acid) }
+  expect progress.count(:known) == 20
+  expect not progress.mix_ups.keys().any(pair => progress.is_unsettled(pair))
+}
+
+test "a mixed drill asks by name and then by letter" {
+  cues = [0, 1, 2].map(streak => cue_for(Card { streak }, :mixed))
+  expect cues == [:name, :letter, :name]
+}
