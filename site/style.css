@@ -30,6 +30,26 @@ h1, h2, h3, p, figure { margin: 0 }
 
 .panel { border: 1px solid var(--border); border-radius: 1rem; background: var(--card) }
 
+.with-aside { display: grid; grid-template-columns: minmax(0, 1fr) 19rem; align-items: start; gap: 1rem }
+.with-aside > aside { padding: 1rem }
+aside h2 { font-size: 1rem }
+
+/* The board takes whatever height the window has left, so that the buttons stay in view. */
+.workbench {
+  --board-height: clamp(16rem, 100dvh - 21.5rem, 34rem);
+  background-image: radial-gradient(var(--border) 1px, transparent 1.2px);
+  background-size: 1.4rem 1.4rem;
+  overflow: hidden;
+}
+
+.prompt { padding: 0.9rem 0.5rem 0; text-align: center }
+.prompt p { color: var(--muted-foreground); font-size: 0.9rem }
+.prompt h2 { font: 700 2.1rem/1.15 var(--font-heading) }
+
+@media (max-width: 60rem) {
+  .with-aside { grid-template-columns: minmax(0, 1fr) }
+}
+
 @media (max-width: 40rem) {
   .page { padding-inline: 0.625rem }
   .masthead { padding: 0.5rem 0 0.75rem }

@@ -1,5 +1,7 @@
 // The changes that can be made to a sketch, and what makes one impossible.
-import ../chemistry/structure { Element, Structure, alpha_carbon, backbone_nitrogen, backbone_size, double, single, unbonded }
+import ../chemistry/structure {
+  Element, Structure, alpha_carbon, backbone_nitrogen, backbone_size, double, single, unbonded,
+}
 import ../drawing/layout { is_free, open_spot }
 import ../drawing/point { Point, full_turn }
 import ../drawing/sketch { Sketch }
@@ -7,12 +9,17 @@ import ../drawing/sketch { Sketch }
 // Tryptophan has ten, so this leaves room to be wrong.
 pub const max_side_atoms = 14
 
-pub type Refusal = overfull(element: Element, is_backbone: Bool) | too_large | fixed_backbone | no_bond
+pub type Refusal =
+  | overfull(element: Element, is_backbone: Bool)
+  | too_large
+  | fixed_backbone
+  | no_bond
 
 pub fn Refusal.message(self) -> Text {
   match self {
     :overfull(_, true) => "That backbone atom has no bonds to spare."
-    :overfull(element, false) => "{element.label} can only make {element.valence} bonds, and a double bond counts as two."
+    :overfull(element, false) =>
+      "{element.label} can only make {element.valence} bonds, and a double bond counts as two."
     :too_large => "That's plenty. The largest real side chain has 10 atoms."
     :fixed_backbone => "The backbone is the same in all twenty, so it can't be changed."
     :no_bond => "Add an atom first, and then you can double its bond."
@@ -61,8 +68,14 @@ pub fn changed(sketch: Sketch, atom: Int, element: Element) -> Sketch {
 pub fn bonded(sketch: Sketch, a: Int, b: Int) -> Sketch {
   if a < backbone_size and b < backbone_size { fail Refusal.fixed_backbone }
   order = sketch.structure.order(a, b)
-  if order == unbonded { return Sketch.tidy(sketch.structure.with_order(a, b, single)) }
-  Sketch { ..sketch, structure: sketch.structure.with_order(a, b, if order == single { double } else { single }) }
+  if order == unbonded {
+    return Sketch.tidy(sketch.structure.with_order(a, b, single))
+  }
+
+  Sketch {
+    ..sketch,
+    structure: sketch.structure.with_order(a, b, if order == single { double } else { single }),
+  }
 }
 
 // Erasing a link of a chain closes the gap, and erasing a fork takes its branches with it.

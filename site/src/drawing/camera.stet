@@ -1,0 +1,24 @@
+// Keeps a growing side chain in view, and moves no more than it has to.
+import ./point { Frame, Point }
+
+// A stage's origin is at the middle of its bottom edge.
+pub const stage_width = 5.6
+pub const stage_height = 6.6
+
+// A point of the drawing is on the stage at `offset + zoom * point`.
+pub data Camera { offset: Point, zoom: F64 }
+
+pub fn Camera.showing(points: [Point]) -> Camera {
+  frame = Frame.around(points.list() + [Point { x: 1.3, y: 0.7 }, Point { x: -1.3, y: 0.7 }], 0.55)
+  zoom = min(1.0, min(stage_width / frame.width(), stage_height / frame.height()))
+  too_far_left = max(0.0, -stage_width / 2.0 - frame.left * zoom)
+  too_far_right = max(0.0, frame.right * zoom - stage_width / 2.0)
+  Camera { offset: Point { x: too_far_left - too_far_right, y: -frame.bottom * zoom }, zoom }
+}
+
+test "even the longest chain stays on the stage" (x: i8, y: i8) {
+  tip = Point { x: F64(x) / 8.0, y: F64(y) / 8.0 }
+  camera = Camera.showing([tip])
+  expect (camera.offset.x + camera.zoom * tip.x).abs() < stage_width / 2.0
+  expect -stage_height < camera.offset.y + camera.zoom * tip.y < 0.0
+}

@@ -1,0 +1,54 @@
+import test_tabs { BrowserTab, css, open_tab }
+
+with test_tabs
+
+fn open_sandbox() -> BrowserTab {
+  tab = open_tab("/")
+  tab.click("Free build")
+  tab
+}
+
+fn name_shown(tab: BrowserTab) -> Text { tab.texts(css(".prompt h2")).join("") }
+
+test "the buttons build a side chain, which is named as it grows" {
+  tab = open_sandbox()
+  var names: List<Text> = [name_shown(tab)]
+  for target in ["Add carbon", "Add carbon", "Add oxygen", "Double", "Carbon 2", "Add nitrogen"] {
+    tab.click(target)
+    names.push(name_shown(tab))
+  }
+
+  expect names[..3] == ["Glycine", "Alanine", "None of the twenty"]
+  expect names.last() == "Asparagine"
+
+  tab.click("Swap")
+  tab.click("Make it oxygen")
+  expect name_shown(tab) == "Aspartate"
+  tab.click("Double bond from Carbon 2 to Oxygen 3")
+  expect name_shown(tab) == "None of the twenty"
+  tab.click("Single bond from Carbon 2 to Oxygen 4")
+  expect name_shown(tab) == "Aspartate"
+}
+
+test "the Ring button closes proline, and Restart can be undone" {
+  tab = open_sandbox()
+  expect tab.is_disabled("Undo") and tab.is_disabled("Restart")
+  for target in ["Add carbon", "Add carbon", "Add carbon", "Ring"] { tab.click(target) }
+  expect tab.is_visible("Now pick the atom at the ring's other end.")
+  tab.click("Backbone nitrogen")
+  expect name_shown(tab) == "Proline"
+  tab.click("Restart")
+  expect name_shown(tab) == "Glycine"
+  tab.click("Undo")
+  expect name_shown(tab) == "Proline"
+}
+
+test "an impossible bond is refused with a reason, which goes at the next move" {
+  tab = open_sandbox()
+  for target in ["Add carbon", "Add oxygen", "Double", "Add carbon"] { tab.click(target) }
+  expect tab.texts(css(".refused .advice"))
+    == ["Oxygen can only make 2 bonds, and a double bond counts as two."]
+  expect tab.texts(css(".ball")) == ["Cα", "N", "C", "O"]
+  tab.click("Erase")
+  expect tab.count(css(".refused")) == 0 and name_shown(tab) == "Alanine"
+}
