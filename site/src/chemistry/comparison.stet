@@ -18,7 +18,14 @@ pub data Comparison {
 
 // How many of the larger side chain's atoms the two have in common, out of 100.
 pub fn Comparison.percent_shared(self) -> Int {
-  if @larger_size == 0 { 100 } else { 100 * @shared.size / @larger_size }
+  // The overlap stops at a link that's missing from a chain, but a slip spoils one atom at most.
+  count = match @closeness {
+    :same => return 100
+    :slip(slip) => if slip.is_in_bonds() { @larger_size } else { @larger_size - 1 }
+    :apart => @shared.size
+  }
+
+  100 * count / @larger_size
 }
 
 // A smaller key is a nearer structure.

@@ -15,8 +15,8 @@ test "shared atoms are counted outward from the backbone" {
 
 test "the nearest come first: the same, then a slip, then by how much is shared" {
   ranked = compare_with_all(parse("CC(=O)N"))
-  expect ranked[..4].map(it => it.acid) == [:asparagine, :aspartate, :glutamine, :valine]
-  expect ranked[..4].map(it => it.percent_shared()) == [100, 75, 40, 50]
+  expect ranked[..4].map(it => it.acid) == [:asparagine, :glutamine, :aspartate, :valine]
+  expect ranked[..4].map(it => it.percent_shared()) == [100, 80, 75, 50]
   expect ranked[0].closeness == :same and ranked[3].closeness == :apart
   expect ranked[19].acid == :glycine
 }

@@ -3,7 +3,7 @@ import ./point { Frame, Point }
 
 // A stage's origin is at the middle of its bottom edge.
 pub const stage_width = 5.6
-pub const stage_height = 6.6
+pub const stage_height = 5.8
 
 // A point of the drawing is on the stage at `offset + zoom * point`.
 pub data Camera { offset: Point, zoom: F64 }

@@ -1,11 +1,9 @@
 // Draws a side chain in balls and sticks. These views go inside an <svg>, apart from `Molecule`.
-import ../chemistry/structure { Bond, Element, alpha_carbon, backbone_size, double }
+import ../chemistry/difference { Marks }
+import ../chemistry/structure { Element, alpha_carbon, backbone_size, double }
 import ../drawing/layout { carbonyl_point }
 import ../drawing/point { Frame, Point }
 import ../drawing/sketch { Sketch }
-
-// The atoms and bonds to draw attention to.
-pub data Marks { atoms: List<Int> = [], bonds: List<Bond> = [] }
 
 // Drawings that are shown together share a frame, so that they're at the same scale.
 pub fn frame_for(sketches: [Sketch], least_height: F64 = 2.5) -> Frame {

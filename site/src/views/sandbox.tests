@@ -52,3 +52,18 @@ test "an impossible bond is refused with a reason, which goes at the next move" 
   tab.click("Erase")
   expect tab.count(css(".refused")) == 0 and name_shown(tab) == "Alanine"
 }
+
+test "all twenty are ranked as it grows, and any can be put beside it" {
+  tab = open_sandbox()
+  for target in ["Add carbon", "Add carbon", "Add carbon", "Add nitrogen"] { tab.click(target) }
+  names = tab.texts(css(".ranking .name"))
+  notes = tab.texts(css(".ranking .note"))
+  expect names.size == 20
+  expect names[..2] == ["Glutamine", "Lysine"] and notes[..2] == ["1 atom off", "1 atom off"]
+  expect notes[names.find("Arginine") else -1] == "4 of 7 atoms"
+  expect (names[19], notes[19]) == ("Glycine", "0 of 4 atoms")
+
+  tab.click(css(".ranking .name", text: "Arginine"))
+  expect tab.count(css(".built .marked")) == 0
+  expect tab.texts(css(".real .marked")) == ["C", "N", "N"]
+}

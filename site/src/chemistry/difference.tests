@@ -1,0 +1,36 @@
+import ./acids { Acid }
+import ./comparison { compare }
+import ./notation { parse }
+
+fn difference(built: Str, acid: Acid) -> Difference {
+  describe(parse(built), compare(parse(built), acid))
+}
+
+fn words(built: Str, acid: Acid) -> Text { difference(built, acid).words }
+
+test "each kind of slip has its own sentence" {
+  expect words("CN", :serine) == "Yours has a nitrogen where serine has an oxygen."
+  expect words("CCCN", :lysine) == "Yours has one carbon fewer than lysine."
+  expect words("CCO", :serine) == "Yours has one more carbon than serine."
+  expect words("CCCC", :leucine) == "Yours has a carbon attached differently from leucine's."
+  expect words("CCC", :threonine)
+    == "Yours has a carbon that threonine doesn't, and lacks an oxygen."
+  expect words("CCC", :proline) == "Yours lacks the bond that closes proline's ring."
+  expect words("C1CC1", :valine) == "Yours closes a ring that valine doesn't have."
+  expect words("CC(=N)O", :asparagine)
+    == "Yours has asparagine's atoms, but a double bond is in the wrong place."
+  expect words("CC1=CCCCC1", :phenylalanine)
+    == "Yours has phenylalanine's atoms, but with 1 double bond where there should be 3."
+}
+
+test "a larger difference lists the atoms of each, and marks those that aren't shared" {
+  expect difference("CCCCN", :asparagine) == Difference {
+    words: "Yours has 4 carbons and 1 nitrogen, while asparagine has 2 carbons, 1 nitrogen and 1 oxygen.",
+    built: Marks { atoms: [4, 5, 6] },
+    real: Marks { atoms: [4, 5] },
+  }
+
+  expect words("", :valine) == "Yours has no side chain, while valine has 3 carbons."
+  expect words("CSCC", :methionine)
+    == "Both have 3 carbons and 1 sulfur, but they're bonded differently."
+}

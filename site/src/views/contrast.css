@@ -1,0 +1,9 @@
+.contrast { display: grid; grid-template-columns: repeat(2, minmax(0, 1fr)); gap: 0.5rem }
+
+figure { --mark-fill: color-mix(in srgb, var(--mark) 20%, transparent) }
+figure :global(svg) { height: var(--picture-height, 11rem) }
+.built { --mark: var(--bad) }
+.real { --mark: var(--good) }
+
+figcaption { font-size: 0.9rem; font-weight: 600; text-align: center }
+.difference { grid-column: 1 / -1; text-align: center; text-wrap: balance }
