@@ -16,6 +16,14 @@ pub fn Camera.showing(points: [Point]) -> Camera {
   Camera { offset: Point { x: too_far_left - too_far_right, y: -frame.bottom * zoom }, zoom }
 }
 
+// The point of the drawing that's under a pixel, when the stage is centered in a box of pixels.
+pub fn Camera.point_under(self, pixel: Point, width: F64, height: F64) -> Point {
+  scale = max(1.0, min(width / stage_width, height / stage_height))
+  x = (pixel.x - width / 2.0) / scale
+  y = (pixel.y - height / 2.0) / scale - stage_height / 2.0
+  Point { x: (x - @offset.x) / @zoom, y: (y - @offset.y) / @zoom }
+}
+
 test "even the longest chain stays on the stage" (x: i8, y: i8) {
   tip = Point { x: F64(x) / 8.0, y: F64(y) / 8.0 }
   camera = Camera.showing([tip])

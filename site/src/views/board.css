@@ -21,6 +21,8 @@
 .closing-ring :global(.ball .halo) { stroke: var(--spine); stroke-dasharray: 0.1 0.08 }
 .board :global(.ball.waiting .halo) { stroke: var(--near); stroke-dasharray: none }
 
+.preview { fill: color-mix(in srgb, var(--primary) 22%, var(--card)); stroke: var(--primary-text); stroke-width: 0.05; stroke-dasharray: 0.1 0.08 }
+
 .guidance { min-height: 1.5em; padding: 0 0.75rem; color: var(--muted-foreground); font-size: 0.9rem; text-align: center }
 .refused { color: var(--bad); font-weight: 600 }
 

@@ -1,13 +1,44 @@
 // The board that a side chain is built on.
 import ../building/bench { Bench, Command }
+import ../building/drag { Drag }
+import ../building/edits { spot_for }
 import ../chemistry/structure { Structure, alpha_carbon, backbone_nitrogen, double }
 import ../drawing/camera { Camera, stage_height, stage_width }
+import ../drawing/point { Point }
+import ../drawing/sketch { Sketch }
 import ./molecule { Backbone, Ball, Stick }
 
 // Of two boards side by side, only the active one takes the tools and the keys.
 pub view Board(bench: Bench, label: Str, is_active: Bool = true, on.command: Command) {
+  var drag: Drag? = none
+
+  // The browser ends a drag with a click on the atom that it began at, which isn't meant as a pick.
+  var ignores_click = false
+
   live sketch = bench.sketch()
   live camera = Camera.showing(@sketch.points)
+
+  fn hold(atom: Int, event: PointerEvent) {
+    @ignores_click = false
+    if event.button == 0 { @drag = Drag(@sketch, atom, event.id) }
+  }
+
+  fn follow(event: PointerEvent) {
+    point = @camera.point_under(Point { x: event.x, y: event.y }, event.width, event.height)
+    if edit @drag is some(drag) and drag.pointer == event.id { drag.move_to(point) }
+  }
+
+  fn release(event: PointerEvent) {
+    if @drag is some(drag) and drag.pointer == event.id {
+      @ignores_click = drag.has_left
+      if drag.command(@sketch) is some(command) { on.command(command) }
+      @drag = none
+    }
+  }
+
+  fn pick(atom: Int) {
+    if not replace(edit @ignores_click, false) { on.command(:pick(atom)) }
+  }
 
   <svg
     class="board"
@@ -18,12 +49,18 @@ pub view Board(bench: Bench, label: Str, is_active: Bool = true, on.command: Com
     role="application"
     aria-label={label}
     tabindex="0"
+    on.pointermove={follow(event)}
+    on.pointerup={release(event)}
+    on.pointercancel={@drag = none}
   >
     <g
       class="scene"
       style.transform="translate({@camera.offset.x}px, {@camera.offset.y}px) scale({@camera.zoom})"
     >
       <Backbone/>
+      if @drag is some(drag) and drag.command(@sketch) is some(command) {
+        <Preview sketch={@sketch} command={command}/>
+      }
       for bond in @sketch.structure.bonds.sorted_by(it => (it.to, it.from))
           key (bond.from, bond.to) {
         kind = if bond.order == double { "Double" } else { "Single" }
@@ -45,14 +82,30 @@ pub view Board(bench: Bench, label: Str, is_active: Bool = true, on.command: Com
           class.waiting={bench.ring_from == atom}
           role="button"
           aria-label={atom_name(@sketch.structure, atom)}
-          on.click={on.command(:pick(atom))}
+          on.pointerdown={hold(atom, event)}
+          on.pointermove={}
+          on.click={pick(atom)}
         />
       }
     </g>
   </svg>
 }
 
-pub fn atom_name(structure: Structure, atom: Int) -> Text {
+// Shows what letting go of a drag would do.
+view Preview(sketch: Sketch, command: Command) {
+  (from, to) = match command {
+    :bond(a, b) => (sketch.points[a], sketch.points[b])
+    :sprout(parent, toward) => (sketch.points[parent], spot_for(sketch, parent, toward))
+    else => return
+  }
+
+  <g class="preview">
+    <line x1={from.x} y1={from.y} x2={to.x} y2={to.y}/>
+    <circle cx={to.x} cy={to.y} r={if command is :bond(_, _) { 0.42 } else { 0.28 }}/>
+  </g>
+}
+
+fn atom_name(structure: Structure, atom: Int) -> Text {
   if atom == alpha_carbon { return "Alpha carbon" }
   if atom == backbone_nitrogen { return "Backbone nitrogen" }
   "{structure.atoms[atom].label} {atom - backbone_nitrogen}"

@@ -1,4 +1,4 @@
-import test_tabs { BrowserTab, css, open_tab }
+import test_tabs { BrowserTab, css, open_tab, wait }
 
 with test_tabs
 
@@ -66,4 +66,53 @@ test "all twenty are ranked as it grows, and any can be put beside it" {
   tab.click(css(".ranking .name", text: "Arginine"))
   expect tab.count(css(".built .marked")) == 0
   expect tab.texts(css(".real .marked")) == ["C", "N", "N"]
+}
+
+const bench_panel = ".workbench"
+
+// The middle of an atom once it has come to rest, in pixels from the corner of the panel.
+fn middle_of(tab: BrowserTab, atom: Str) -> (F64, F64) {
+  wait(1s)
+  (box, panel) = (tab.bounding_box(atom), tab.bounding_box(css(bench_panel)))
+  (box.x + box.width / 2.0 - panel.x, box.y + box.height / 2.0 - panel.y)
+}
+
+// Presses on an atom and moves by some pixels, without letting go.
+fn pull(tab: BrowserTab, atom: Str, dx: F64, dy: F64) {
+  (x, y) = middle_of(tab, atom)
+  tab.point_at(css(bench_panel), x, y)
+  tab.pointer_down()
+  tab.point_at(css(bench_panel), x + dx, y + dy)
+}
+
+test "a drag grows a carbon in the open, and bonds to an atom that it ends on" {
+  tab = open_sandbox()
+  for (atom, dx, dy) in [
+    ("Alpha carbon", 0.0, -90.0), ("Carbon 1", -90.0, -50.0), ("Carbon 2", -90.0, 50.0),
+  ] {
+    pull(tab, atom, dx, dy)
+    expect tab.count(css(".preview")) == 1
+    tab.pointer_up()
+  }
+
+  wait(1s)
+  expect tab.bounding_box("Carbon 2").x < tab.bounding_box("Carbon 1").x
+  expect tab.attribute(css(".selected"), "aria-label") == "Carbon 3"
+  tab.drag("Carbon 3", "Backbone nitrogen")
+  expect name_shown(tab) == "Proline"
+}
+
+test "a shaky tap only selects, and a touch that's interrupted does nothing" {
+  tab = open_sandbox()
+  tab.click("Add carbon")
+  pull(tab, "Alpha carbon", 4.0, 3.0)
+  tab.pointer_up()
+  expect tab.attribute(css(".selected"), "aria-label") == "Alpha carbon"
+
+  (x, y) = middle_of(tab, "Carbon 1")
+  tab.finger_down(css(bench_panel), x, y)
+  tab.finger_move(css(bench_panel), x + 80.0, y - 60.0)
+  expect tab.count(css(".preview")) == 1
+  tab.cancel_touch()
+  expect tab.count(css(".preview")) == 0 and name_shown(tab) == "Alanine"
 }
