@@ -25,8 +25,8 @@ body { background: var(--paper) }
 h1, h2, h3, p, figure { margin: 0 }
 
 .page { max-width: 72rem; min-height: 100dvh; margin: 0 auto; padding: 0 1.25rem 2rem; outline: none }
-.masthead { display: flex; flex-wrap: wrap; align-items: center; justify-content: space-between; gap: 0 1.5rem; padding: 0.75rem 0 1rem }
-.masthead h1 { display: flex; align-items: center; gap: 0.5rem; font-size: 1.4rem }
+.masthead { display: flex; flex-wrap: wrap; align-items: center; gap: 0 1rem; padding: 0.75rem 0 1rem }
+.masthead h1 { display: flex; align-items: center; gap: 0.5rem; margin-right: auto; font-size: 1.4rem }
 
 .panel { border: 1px solid var(--border); border-radius: 1rem; background: var(--card) }
 
@@ -52,5 +52,6 @@ aside h2 { font-size: 1rem }
 
 @media (max-width: 40rem) {
   .page { padding-inline: 0.625rem }
-  .masthead { padding: 0.5rem 0 0.75rem }
+  .masthead { padding: 0.25rem 0 0.6rem }
+  .masthead [role="tablist"] { order: 1; width: 100% }
 }

@@ -1,6 +1,10 @@
 // A drill for building the side chains of the twenty amino acids from memory.
+import icons { Icon }
+import widgets/shortcuts
 import widgets/tabs
 import ./views/gallery { Gallery }
+import ./views/help { Help }
+import ./views/keys { page_keys }
 import ./views/sandbox { Sandbox }
 
 table Screen | label: Str {
@@ -9,9 +13,20 @@ table Screen | label: Str {
 }
 
 var screen = Screen.gallery
+var shows_help = false
+var listener = shortcuts.Listener()
+
+fn press(event: KeyEvent) {
+  if @screen == :gallery { return }
+  command = @listener.press(event, page_keys()) else return
+  sandbox.run(command)
+
+  // The arrows and Enter are likely to come next, and those are the board's.
+  Window.focus("board")
+}
 
 view Page() {
-  <div class="page">
+  <div class="page" on.keydown={press(event)}>
     <header class="masthead">
       <h1><img src="/icon.svg" alt="" width="28" height="28"/>"Side Chains"</h1>
       <tabs.Tabs
@@ -23,6 +38,9 @@ view Page() {
       >
         view label(tab) { {tab.label} }
       </tabs.Tabs>
+      <button class="ghost icon" aria-label="How it works" on.click={@shows_help = true}>
+        <Icon name={icons.circle_question_mark}/>
+      </button>
     </header>
     <main>
       <tabs.Panel id="screens">
@@ -32,5 +50,6 @@ view Page() {
         }
       </tabs.Panel>
     </main>
+    if @shows_help { <Help on.close={@shows_help = false}/> }
   </div>
 }

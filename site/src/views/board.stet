@@ -1,4 +1,5 @@
 // The board that a side chain is built on.
+import widgets/shortcuts
 import ../building/bench { Bench, Command }
 import ../building/drag { Drag }
 import ../building/edits { spot_for }
@@ -6,10 +7,12 @@ import ../chemistry/structure { Structure, alpha_carbon, backbone_nitrogen, doub
 import ../drawing/camera { Camera, stage_height, stage_width }
 import ../drawing/point { Point }
 import ../drawing/sketch { Sketch }
+import ./keys { board_keys }
 import ./molecule { Backbone, Ball, Stick }
 
 // Of two boards side by side, only the active one takes the tools and the keys.
 pub view Board(bench: Bench, label: Str, is_active: Bool = true, on.command: Command) {
+  var listener = shortcuts.Listener()
   var drag: Drag? = none
 
   // The browser ends a drag with a click on the atom that it began at, which isn't meant as a pick.
@@ -40,6 +43,11 @@ pub view Board(bench: Bench, label: Str, is_active: Bool = true, on.command: Com
     if not replace(edit @ignores_click, false) { on.command(:pick(atom)) }
   }
 
+  fn press(event: KeyEvent) {
+    if @listener.press(event, board_keys()) is some(command) { return on.command(command) }
+    if event.key == "Enter" and bench.ring_from is not none { on.command(:pick(bench.selected())) }
+  }
+
   <svg
     class="board"
     class.active={is_active}
@@ -49,6 +57,7 @@ pub view Board(bench: Bench, label: Str, is_active: Bool = true, on.command: Com
     role="application"
     aria-label={label}
     tabindex="0"
+    on.keydown={press(event)}
     on.pointermove={follow(event)}
     on.pointerup={release(event)}
     on.pointercancel={@drag = none}

@@ -116,3 +116,31 @@ test "a shaky tap only selects, and a touch that's interrupted does nothing" {
   tab.cancel_touch()
   expect tab.count(css(".preview")) == 0 and name_shown(tab) == "Alanine"
 }
+
+test "tryptophan can be built with the keys alone" {
+  tab = open_sandbox()
+  five_ring = "c c c d n c c r left left left left enter"
+  six_ring = "c d c c d c r left left left left left enter"
+  for key in "{five_ring} {six_ring}".split(' ') { tab.press(key) }
+  expect name_shown(tab) == "None of the twenty"
+  tab.press("d")
+  expect name_shown(tab) == "Tryptophan"
+}
+
+test "the keys swap, erase and undo, but not from behind the help or the gallery" {
+  tab = open_sandbox()
+  var names = List<Text>()
+  for key in ["c", "o", "shift+s", "backspace", "ctrl+z", "ctrl+shift+z"] {
+    tab.press(key)
+    names.push(name_shown(tab))
+  }
+
+  expect names == ["Alanine", "Serine", "Cysteine", "Alanine", "Cysteine", "Alanine"]
+  tab.click("How it works")
+  tab.press("o")
+  tab.click("Close")
+  tab.click("The twenty")
+  tab.press("o")
+  tab.click("Free build")
+  expect name_shown(tab) == "Alanine"
+}

@@ -1,0 +1,33 @@
+// How to build, and what counts as right.
+import widgets/dialog
+import ./keys { KeyList }
+
+pub view Help(on.close) {
+  <dialog.Dialog class="help" aria-label="How it works" on.close={on.close()}>
+    <header>
+      <h2>"How it works"</h2>
+      <button on.click={on.close()}>"Close"</button>
+    </header>
+    <div class="columns">
+      <section>
+        <p>
+          "Every amino acid has the same backbone. What sets it apart is the side chain that grows from the alpha carbon, Cα."
+        </p>
+        <h3>"Building"</h3>
+        <ul>
+          <li>"Each new atom joins the glowing one. Pick any atom to branch from there."</li>
+          <li>"Pick a bond to double it."</li>
+          <li>"To close a ring, drag from one atom to another, or press Ring."</li>
+          <li>"Drag from an atom into the open to grow a carbon that way."</li>
+        </ul>
+        <h3>"What counts"</h3>
+        <ul>
+          <li>"Atoms and bonds count, double bonds too. Where you put them doesn't."</li>
+          <li>"Leave out hydrogens and charges."</li>
+          <li>"Any equivalent way to draw a ring's double bonds is right."</li>
+        </ul>
+      </section>
+      <section><h3>"Keys"</h3><KeyList/></section>
+    </div>
+  </dialog.Dialog>
+}
