@@ -50,6 +50,8 @@ pub fn Bench.can_undo(self) -> Bool { @history.can_undo() }
 
 pub fn Bench.is_at_start(self) -> Bool { @work.sketch == @start.sketch }
 
+pub fn Bench.starting_structure(self) -> Structure { @start.sketch.structure }
+
 // A command that's refused changes nothing, and leaves its reason in `refusal`.
 pub fn Bench.run(edit self, command: Command) {
   @refusal = none

@@ -92,3 +92,12 @@ pub fn Structure.without(self, atom: Int, bridge: Int = unbonded) -> Structure {
 
   rest
 }
+
+// The backbone and the first `count` atoms after it, with the bonds among them.
+pub fn Structure.first_atoms(self, count: Int) -> Structure {
+  end = backbone_size + count
+  Structure {
+    atoms: @atoms[..end].list(),
+    bonds: @bonds.filter(bond => max(bond.from, bond.to) < end),
+  }
+}

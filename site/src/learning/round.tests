@@ -1,0 +1,39 @@
+import ../chemistry/acids { Acid }
+import ../chemistry/comparison { compare }
+import ../chemistry/identity { is_exactly }
+import ./progress { Card, Pair }
+
+fn shaky_round(acid: Acid, misses: Size) -> Round {
+  var progress = Progress {}
+  progress.cards[acid] = Card { tries: misses, misses }
+  Round(progress, :one(acid), :names)
+}
+
+test "a head start is a connected part of the real side chain, and never all of it" {
+  for acid in Acid.all.filter(it => it != :glycine and it != :alanine) {
+    for misses in 1..=3 {
+      given = shaky_round(acid, misses).bench().structure()
+      expect 0 < given.side_size() < acid.usual_drawing().side_size()
+      expect compare(given, acid).shared.size == given.side_size()
+    }
+  }
+}
+
+test "a head start that's untouched, or put back as it was, can't be handed in" {
+  var round = shaky_round(:serine, 1)
+  expect is_exactly(round.bench().structure(), :alanine)
+  expect round.hand_in() is none and round.is_nudging
+  for command in [Command.add(:sulfur), :erase] { round.run(command) }
+  expect round.hand_in() is none
+  round.run(:erase)
+  expect round.hand_in() is none
+}
+
+test "a pair is handed in once both boards have an answer" {
+  var round = Round(Progress {}, :two(Pair(:glycine, :alanine)), :names)
+  round.run(:add(:carbon))
+  expect round.hand_in() is none and round.active == 1 and not round.is_nudging
+  expect round.hand_in() is none and round.is_nudging
+  round.leave_bare()
+  expect (round.hand_in() else []).map(answer => answer.outcome()) == [:right, :right]
+}
