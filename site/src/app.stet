@@ -2,24 +2,27 @@
 import icons { Icon }
 import widgets/shortcuts
 import widgets/tabs
+import ./session
+import ./views/drill { Drill }
 import ./views/gallery { Gallery }
 import ./views/help { Help }
 import ./views/keys { page_keys }
 import ./views/sandbox { Sandbox }
 
 table Screen | label: Str {
+  drill      | "Drill"
   gallery    | "The twenty"
   sandbox    | "Free build"
 }
 
-var screen = Screen.gallery
+var screen = Screen.drill
 var shows_help = false
 var listener = shortcuts.Listener()
 
 fn press(event: KeyEvent) {
   if @screen == :gallery { return }
   command = @listener.press(event, page_keys()) else return
-  sandbox.run(command)
+  if @screen == :drill { session.run(command) } else { sandbox.run(command) }
 
   // The arrows and Enter are likely to come next, and those are the board's.
   Window.focus("board")
@@ -45,6 +48,7 @@ view Page() {
     <main>
       <tabs.Panel id="screens">
         match @screen {
+          :drill => <Drill/>
           :gallery => <Gallery/>
           :sandbox => <Sandbox/>
         }

@@ -4,6 +4,7 @@ with test_tabs
 
 test "the gallery draws all twenty, with the right atoms and bonds" {
   tab = open_tab("/")
+  tab.click("The twenty")
   expect tab.count(css(".specimen")) == 20
 
   histidine = `[aria-label="The side chain of Histidine"]`

@@ -11,7 +11,14 @@ import ./keys { board_keys }
 import ./molecule { Backbone, Ball, Stick }
 
 // Of two boards side by side, only the active one takes the tools and the keys.
-pub view Board(bench: Bench, label: Str, is_active: Bool = true, on.command: Command) {
+pub view Board(
+  bench: Bench,
+  label: Str,
+  is_active: Bool = true,
+  on.command: Command,
+  on.enter,
+  on.submit,
+) {
   var listener = shortcuts.Listener()
   var drag: Drag? = none
 
@@ -45,7 +52,11 @@ pub view Board(bench: Bench, label: Str, is_active: Bool = true, on.command: Com
 
   fn press(event: KeyEvent) {
     if @listener.press(event, board_keys()) is some(command) { return on.command(command) }
-    if event.key == "Enter" and bench.ring_from is not none { on.command(:pick(bench.selected())) }
+    if event.key != "Enter" or event.repeat { return }
+
+    // Otherwise this Enter would go on to press whichever button takes the focus next.
+    event.prevent_default()
+    if bench.ring_from is none { on.submit() } else { on.command(:pick(bench.selected())) }
   }
 
   <svg
@@ -57,6 +68,7 @@ pub view Board(bench: Bench, label: Str, is_active: Bool = true, on.command: Com
     role="application"
     aria-label={label}
     tabindex="0"
+    on.focus={on.enter()}
     on.keydown={press(event)}
     on.pointermove={follow(event)}
     on.pointerup={release(event)}
@@ -121,10 +133,12 @@ fn atom_name(structure: Structure, atom: Int) -> Text {
 }
 
 // Says why a command was refused, or else what can be done next.
-pub view Guidance(bench: Bench) {
-  <p class="guidance" class.refused={bench.refusal is not none} role="status">
+pub view Guidance(bench: Bench, nudge: Text? = none) {
+  warning = nudge else bench.refusal?.message()
+
+  <p class="guidance" class.refused={warning is not none} role="status">
     <span class="sr-only">"{atom_name(bench.structure(), bench.selected())} is selected. "</span>
-    <span class="advice">{bench.refusal?.message() else advice(bench)}</span>
+    <span class="advice">{warning else advice(bench)}</span>
   </p>
 }
 

@@ -1,0 +1,76 @@
+// What the learner is told about an answer.
+import ../chemistry/acids { Acid }
+import ../chemistry/comparison { compare, compare_with_all }
+import ../chemistry/structure { Structure }
+import ./answer { Answer }
+import ./progress { Pair, Progress }
+
+pub type Tone = right | near | wrong | shown
+
+// `consequence` says what the drill will do about it.
+pub data Verdict { tone: Tone, headline: Text, consequence: Text }
+
+// The answer has already been recorded in `progress`.
+pub fn verdict(answer: Answer, progress: Progress) -> Verdict {
+  asked = answer.question.acid
+  built = answer.built else return Verdict {
+    tone: :shown,
+    headline: "This is {asked.name}.",
+    consequence: return_with_help(asked),
+  }
+
+  match answer.outcome() {
+    :right => Verdict {
+      tone: :right,
+      headline: "Yes, that's {asked.name}.",
+      consequence: after_right(answer, progress),
+    }
+    :mixed_up(other) => Verdict {
+      tone: :wrong,
+      headline: "That's {other.name}, not {asked.name}.",
+      consequence: after_mix_up(progress.times_confused(Pair(asked, other))),
+    }
+    :missed => {
+      (tone, headline) = name_the_miss(built, asked)
+      Verdict { tone, headline, consequence: return_with_help(asked) }
+    }
+  }
+}
+
+// A slip from the right answer is the kindest reading, so that's tried before a slip from another.
+fn name_the_miss(built: Structure, asked: Acid) -> (Tone, Text) {
+  if compare(built, asked).closeness is :slip(slip) {
+    headline = if slip.is_in_bonds() {
+      "{asked.label}'s atoms, but not its bonds."
+    } else {
+      "One atom off {asked.name}."
+    }
+
+    return (:near, headline)
+  }
+
+  nearest = compare_with_all(built)[0]
+  :slip(slip) = nearest.closeness else return (:wrong, "That isn't {asked.name}.")
+  if slip.is_in_bonds() {
+    return (:wrong, "Not {asked.name}, but nearly {nearest.acid.name}.")
+  }
+
+  (:wrong, "Not {asked.name}, but one atom off {nearest.acid.name}.")
+}
+
+fn after_right(answer: Answer, progress: Progress) -> Text {
+  if answer.question.has_help() { return "Next time you'll get no help with it." }
+  if progress.card(answer.question.acid).standing() == :known { return "You know this one." }
+  "Once more from memory, and it counts as known."
+}
+
+fn after_mix_up(times: Int) -> Text {
+  count = if times <= 1 { "Noted as a mix-up." } else { "You've mixed these up {times} times." }
+  "{count} The two will come back side by side."
+}
+
+// Glycine and alanine are too small to be partly built.
+fn return_with_help(acid: Acid) -> Text {
+  help = if acid.usual_drawing().side_size() < 2 { "with a clue" } else { "partly built" }
+  "It will come back soon, {help}."
+}

@@ -1,0 +1,49 @@
+// The drill's state: the saved progress, and the round that's on screen.
+import storage
+import ./building/bench { Command }
+import ./learning/answer { Answer }
+import ./learning/progress { Progress }
+import ./learning/round { Round }
+import ./learning/schedule { Asking, Topic, next_topic }
+
+live saved_progress = storage.slot("progress", Progress {})
+live saved_asking = storage.slot("asking", Asking.mixed)
+
+pub live progress = @saved_progress.value
+pub live asking = @saved_asking.value
+
+pub var round = Round(@progress, next_topic(@progress), @asking)
+
+// Once a round has its answers it's over, so it can't be changed or recorded again.
+pub var answers: List<Answer>? = none
+
+pub fn start(topic: Topic) {
+  @round = Round(@progress, topic, @asking)
+  @answers = none
+  Window.focus("board")
+}
+
+pub fn next() { start(next_topic(@progress)) }
+
+pub fn run(command: Command) {
+  if @answers is none { @round.run(command) }
+}
+
+pub fn activate(board: Int) { @round.activate(board) }
+
+pub fn check() {
+  if @round.hand_in() is some(given) { finish(given) } else { Window.focus("board") }
+}
+
+pub fn leave_bare() {
+  @round.leave_bare()
+  check()
+}
+
+pub fn give_up() { finish(@round.give_up()) }
+
+fn finish(given: List<Answer>) {
+  if @answers is not none { return }
+  @saved_progress.change(it => it.record_round(given))
+  @answers = given
+}

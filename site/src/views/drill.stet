@@ -1,0 +1,99 @@
+// The drill's screen, which shows a round and then how it went.
+import ../chemistry/lore
+import ../learning/answer { Question }
+import ../learning/round { Attempt, Round }
+import ../session
+import ./board { Board, Guidance }
+import ./report { Reports }
+import ./step_button { StepButton }
+import ./toolbar { Toolbar }
+
+pub view Drill() {
+  if session.answers is some(answers) {
+    <Reports answers={answers}/>
+  } else {
+    <div class="with-aside"><Workbench round={session.round}/></div>
+  }
+}
+
+view Workbench(round: Round) {
+  <section class="workbench panel" class.pair={round.is_pair()}>
+    if round.is_pair() {
+      <p class="pair-notice">"You've mixed these two up. Build them side by side."</p>
+    }
+    <div class="seats">
+      for board, attempt in round.attempts key attempt.question.acid {
+        <Seat attempt={attempt} board={board} is_active={board == round.active}/>
+      }
+    </div>
+    <Guidance bench={round.bench()} nudge={nudge(round)}/>
+    <Toolbar bench={round.bench()} on.command={session.run(value)}/>
+    <footer>
+      <StepButton class="ghost" on.press={session.give_up()}>
+        if round.is_pair() { "Show me both" } else { "Show me" }
+      </StepButton>
+      <StepButton
+        class="ghost"
+        disabled={round.bench().structure().side_size() > 0}
+        on.press={session.leave_bare()}
+      >
+        "No side chain"
+      </StepButton>
+      <StepButton class="primary" on.press={session.check()}>"Check"</StepButton>
+    </footer>
+  </section>
+}
+
+fn nudge(round: Round) -> Text? {
+  if not round.is_nudging { return none }
+  if round.bench().structure().side_size() > 0 { return "That much was given. Add the rest first." }
+  "Nothing is built yet. If that's your answer, press No side chain."
+}
+
+view Seat(attempt: Attempt, board: Int, is_active: Bool) {
+  <div class="seat" class.active={is_active} on.click={session.activate(board)}>
+    <Prompt question={attempt.question}/>
+    if attempt.is_left_bare { <p class="bare">"No side chain"</p> }
+    <Board
+      bench={attempt.bench}
+      label="Your side chain for {asked_for(attempt.question)}"
+      is_active={is_active}
+      on.enter={session.activate(board)}
+      on.command={
+        session.activate(board)
+        session.run(value)
+      }
+      on.submit={session.check()}
+    />
+  </div>
+}
+
+fn asked_for(question: Question) -> Text {
+  if question.cue == :name { question.acid.label } else { question.acid.letter }
+}
+
+view Prompt(question: Question) {
+  acid = question.acid
+
+  <hgroup class="prompt">
+    <p>
+      if question.cue == :name {
+        "Build the side chain of"
+      } else {
+        "Build the one whose letter is"
+      }
+    </p>
+    <h2>
+      {asked_for(question)}
+      if question.cue == :name { " " <small>"{acid.code} · {acid.letter}"</small> }
+    </h2>
+  </hgroup>
+  if question.head_start is some(given) {
+    <p class="clue">
+      if given > 0 {
+        <b>"{given} of {acid.usual_drawing().side_size()} atoms placed. "</b>
+      }
+      {lore.clue(acid)}
+    </p>
+  }
+}

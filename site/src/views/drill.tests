@@ -1,0 +1,97 @@
+import test_tabs { BrowserTab, css, open_tab }
+
+with test_tabs
+
+fn type_keys(tab: BrowserTab, keys: Str) {
+  for key in keys.split(' ') { tab.press(key) }
+}
+
+// Builds with the keys and checks, then goes on. Returns the headline that came between.
+fn answer(tab: BrowserTab, keys: Str) -> Text {
+  type_keys(tab, "{keys} enter")
+  headline = tab.texts(css(".report h2")).join(" ")
+  tab.press("enter")
+  headline
+}
+
+fn asked(tab: BrowserTab) -> List<Text> { tab.texts(css(".prompt h2")) }
+
+test "a right answer is praised, and the drill moves on even after a reload" {
+  tab = open_tab("/")
+  expect asked(tab) == ["Serine Ser · S"]
+  for target in ["Add carbon", "Add oxygen", "Check"] { tab.click(target) }
+  expect tab.is_visible("Yes, that's serine.") and tab.is_focused("Next")
+  expect tab.count(css(".ranking")) == 0
+  tab.reload()
+  expect asked(tab) == ["Alanine Ala · A"]
+}
+
+test "a structure that's one atom off is shown beside the real one, and returns partly built" {
+  tab = open_tab("/")
+  type_keys(tab, "c n enter")
+  expect tab.is_visible("One atom off serine.")
+  expect tab.is_visible("Yours has a nitrogen where serine has an oxygen.")
+  expect (tab.texts(css(".built .marked")), tab.texts(css(".real .marked"))) == (["N"], ["O"])
+  expect tab.count(css(".ranking li")) == 20
+
+  tab.click(css(".ranking .name", text: "Alanine"))
+  expect tab.is_visible("Yours has one more nitrogen than alanine.")
+  tab.click("Next")
+  expect [answer(tab, "c"), answer(tab, "c s")] == ["Yes, that's alanine.", "Yes, that's cysteine."]
+
+  expect asked(tab) == ["Serine Ser · S"] and tab.texts(css(".board .ball")) == ["Cα", "N", "C"]
+  expect tab.texts(css(".clue")) == ["1 of 2 atoms placed. Alanine with an oxygen on the end."]
+  tab.click("Check")
+  expect tab.is_visible("That much was given. Add the rest first.")
+  type_keys(tab, "o enter")
+  expect tab.is_visible("Next time you'll get no help with it.")
+}
+
+test "a structure that's far off is named for whatever it's near" {
+  tab = open_tab("/")
+  expect answer(tab, "c c c c c n") == "Not serine, but one atom off lysine."
+  expect answer(tab, "c c o left o") == "Not alanine, but nearly aspartate."
+  expect answer(tab, "n n n n") == "That isn't cysteine."
+}
+
+test "a mix-up returns side by side, and Enter goes from one board to the other" {
+  tab = open_tab("/")
+  type_keys(tab, "c s enter")
+  expect tab.is_visible("That's cysteine, not serine.")
+  expect tab.is_visible("Noted as a mix-up. The two will come back side by side.")
+  tab.click("Next")
+  _ = answer(tab, "c")
+
+  expect asked(tab) == ["Serine Ser · S", "Cysteine Cys · C"]
+  type_keys(tab, "s enter c s enter")
+  expect tab.texts(css(".report h2")) == ["That's cysteine, not serine.", "Yes, that's cysteine."]
+  expect tab.is_visible("You've mixed these up 2 times. The two will come back side by side.")
+}
+
+test "an empty board is only an answer when the learner says so" {
+  tab = open_tab("/")
+  tab.click("Check")
+  expect tab.is_visible("Nothing is built yet. If that's your answer, press No side chain.")
+  tab.click("No side chain")
+  expect tab.is_visible("That's glycine, not serine.")
+}
+
+test "asking to be shown doesn't judge what was half built" {
+  tab = open_tab("/")
+  tab.press("c")
+  tab.click("Show me")
+  expect tab.is_visible("This is serine.")
+    and tab.is_visible("It will come back soon, partly built.")
+  expect tab.texts(css(".portrait .ball")) == ["Cα", "N", "C", "O"]
+}
+
+test "a held Enter doesn't skip the result, and keys can't change an answer that's in" {
+  tab = open_tab("/")
+  type_keys(tab, "c n")
+  tab.key_down("enter")
+  tab.key_repeat("enter")
+  tab.key_up("enter")
+  tab.press("backspace")
+  expect tab.is_visible("One atom off serine.")
+  expect tab.texts(css(".built .ball")) == ["Cα", "N", "C", "N"]
+}

@@ -1,0 +1,80 @@
+// How a round went.
+import ../chemistry/acids { Acid }
+import ../chemistry/comparison { Comparison, compare, compare_with_all }
+import ../chemistry/lore
+import ../drawing/sketch { Sketch }
+import ../learning/answer { Answer }
+import ../learning/feedback
+import ../session
+import ./contrast { Contrast }
+import ./molecule { Molecule, frame_for }
+import ./ranking { Ranking }
+import ./step_button { StepButton }
+
+pub view Reports(answers: List<Answer>) {
+  <div class="reports">
+    for board, answer in answers key board {
+      <Report answer={answer} sketch={session.round.attempts[board].bench.sketch()}/>
+    }
+  </div>
+  <div class="onward">
+    <StepButton
+      class="primary"
+      aria-description={answers
+        .map(it => feedback.verdict(it, session.progress).headline)
+        .join(" ")}
+      autofocus
+      on.press={session.next()}
+    >
+      "Next"
+    </StepButton>
+  </div>
+}
+
+view Report(answer: Answer, sketch: Sketch) {
+  var chosen: Acid? = none
+
+  live asked = answer.question.acid
+  live verdict = feedback.verdict(answer, session.progress)
+
+  <article class="report panel {@verdict.tone.name}">
+    <div class="story">
+      <hgroup><h2>{@verdict.headline}</h2><p>{@verdict.consequence}</p></hgroup>
+      match @verdict.tone {
+        :right => <Portrait acid={@asked} sketch={sketch}/>
+        :shown => <Portrait acid={@asked} sketch={Sketch.of_acid(@asked)}/>
+        :near | :wrong => <Contrast
+          sketch={sketch}
+          caption={
+            if answer.outcome() is :mixed_up(other) {
+              "Yours, which is {other.name}"
+            } else {
+              "Yours"
+            }
+          }
+          comparison={compare(sketch.structure, @chosen else @asked)}
+        />
+      }
+      <p class="lore">
+        <b>"{@asked.label} ({@asked.code}, {@asked.letter}). "</b>
+        if @verdict.tone == :right { {lore.in_a_fold(@asked)} } else { {lore.clue(@asked)} }
+      </p>
+    </div>
+    if @verdict.tone is :near | :wrong {
+      <section class="nearest">
+        <h3>"Yours, compared with all twenty"</h3>
+        <Ranking
+          comparisons={compare_with_all(sketch.structure)}
+          chosen={@chosen else @asked}
+          on.choose={@chosen = value}
+        />
+      </section>
+    }
+  </article>
+}
+
+view Portrait(acid: Acid, sketch: Sketch) {
+  <div class="portrait">
+    <Molecule sketch={sketch} frame={frame_for([sketch])} label="The side chain of {acid.label}"/>
+  </div>
+}
