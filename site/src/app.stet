@@ -1,5 +1,6 @@
 // A drill for building the side chains of the twenty amino acids from memory.
 import icons { Icon }
+import widgets/dialog
 import widgets/shortcuts
 import widgets/tabs
 import ./session
@@ -54,6 +55,7 @@ view Page() {
         }
       </tabs.Panel>
     </main>
+    <dialog.ConfirmDialog/>
     if @shows_help { <Help on.close={@shows_help = false}/> }
   </div>
 }

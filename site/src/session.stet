@@ -47,3 +47,13 @@ fn finish(given: List<Answer>) {
   @saved_progress.change(it => it.record_round(given))
   @answers = given
 }
+
+pub fn ask_by(choice: Asking) {
+  @saved_asking.set(choice)
+  @round.change_cues(@progress, choice)
+}
+
+pub fn start_over() {
+  @saved_progress.set(Progress {})
+  next()
+}

@@ -149,3 +149,8 @@ fn Card.after(self, is_right: Bool, had_help: Bool, turn: Size) -> Card {
     asked_at: turn,
   }
 }
+
+// Those that are still confused come first, and then the most often confused.
+pub fn Progress.confused_pairs(self) -> List<Pair> {
+  @mix_ups.keys().sorted_by(pair => (not @is_unsettled(pair), -@times_confused(pair)))
+}

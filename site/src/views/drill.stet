@@ -5,6 +5,7 @@ import ../learning/round { Attempt, Round }
 import ../session
 import ./board { Board, Guidance }
 import ./report { Reports }
+import ./scoreboard { Scoreboard }
 import ./step_button { StepButton }
 import ./toolbar { Toolbar }
 
@@ -12,7 +13,7 @@ pub view Drill() {
   if session.answers is some(answers) {
     <Reports answers={answers}/>
   } else {
-    <div class="with-aside"><Workbench round={session.round}/></div>
+    <div class="with-aside"><Workbench round={session.round}/><Scoreboard/></div>
   }
 }
 

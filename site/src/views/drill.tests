@@ -95,3 +95,52 @@ test "a held Enter doesn't skip the result, and keys can't change an answer that
   expect tab.is_visible("One atom off serine.")
   expect tab.texts(css(".built .ball")) == ["Cα", "N", "C", "N"]
 }
+
+test "the scoreboard shows each standing, and the pairs that are due back" {
+  tab = open_tab("/")
+  for keys in ["c o", "c", "c o"] { _ = answer(tab, keys) }
+  expect tab.texts(css(".legend li")) == ["Known 0", "Learning 2", "Shaky 1", "Not yet asked 17"]
+  expect (tab.texts(css(".tiles .learning")), tab.texts(css(".tiles .shaky")))
+    == (["A", "S"], ["C"])
+  expect tab.texts(css(".pairs li")) == ["Ser and Cys"] and tab.is_visible("3 rounds so far")
+
+  tab.click("Start over")
+  tab.click("Cancel")
+  expect tab.is_visible("3 rounds so far")
+  tab.click("Start over")
+  tab.click("Forget it all")
+  expect tab.count(css(".tiles .unseen")) == 20 and tab.count(css(".pairs li")) == 0
+  expect asked(tab) == ["Serine Ser · S"]
+}
+
+test "asking by letter hides the name at once, keeps the board, and is remembered" {
+  tab = open_tab("/")
+  tab.press("c")
+  tab.click("Letters")
+  expect asked(tab) == ["S"] and not tab.screen().contains("Ser")
+  expect answer(tab, "o") == "Yes, that's serine."
+  tab.reload()
+  expect asked(tab) == ["A"]
+}
+
+test "two tabs that answer in turn both count" {
+  (first, second) = (open_tab("/"), open_tab("/"))
+  type_keys(first, "c s")
+  type_keys(second, "c s")
+  for tab in [first, second] { tab.press("enter") }
+  expect second.is_visible("You've mixed these up 2 times. The two will come back side by side.")
+  first.click("Next")
+  expect first.is_visible("2 rounds so far")
+}
+
+test "saved progress that can't be read gives a fresh drill" {
+  tab = open_tab("/")
+  tab.store(
+    :local,
+    "progress",
+    `{"turn":3,"mix_ups":[[{"first":"serine","second":"serine"},{"times":1,"due":0}]]}`,
+  )
+  tab.reload()
+  expect answer(tab, "c o") == "Yes, that's serine."
+  expect tab.is_visible("1 round so far")
+}

@@ -1,0 +1,72 @@
+// Where the learner stands, beside the drill.
+import widgets/dialog
+import ../chemistry/acids { Acid }
+import ../learning/progress { Standing }
+import ../learning/schedule { Asking }
+import ../session
+
+pub view Scoreboard() {
+  live known = session.progress.count(:known)
+  live unsettled =
+    session.progress.confused_pairs().filter(pair => session.progress.is_unsettled(pair))
+
+  <aside class="scoreboard panel">
+    <h2>
+      if @known == Acid.all.size { "You know all twenty!" } else { "You know {@known} of 20" }
+    </h2>
+    // The tiles have no names, which would give away a question that's asked by its letter.
+    <ul class="tiles">
+      for acid in Acid.all.sorted_by(it => it.letter) {
+        standing = session.progress.card(acid).standing()
+        <li class="tile {standing.name}" aria-label="{acid.letter}: {standing.label}">
+          {acid.letter}
+        </li>
+      }
+    </ul>
+    <ul class="legend">
+      for standing in Standing.all {
+        <li>
+          <span class="tile {standing.name}"></span>
+          "{standing.label} "
+          <b>{session.progress.count(standing)}</b>
+        </li>
+      }
+    </ul>
+    if not @unsettled.is_empty() {
+      <section>
+        <h3>"Coming back side by side"</h3>
+        <ul class="pairs">
+          for pair in @unsettled key pair {
+            <li class="badge warning">"{pair.first.code} and {pair.second.code}"</li>
+          }
+        </ul>
+      </section>
+    }
+    <section class="setting">
+      <h3>"Ask by"</h3>
+      <div class="segmented" role="group" aria-label="Ask by">
+        for choice in Asking.all {
+          <button aria-pressed={session.asking == choice} on.click={session.ask_by(choice)}>
+            {choice.label}
+          </button>
+        }
+      </div>
+    </section>
+    if session.progress.turn > 0 {
+      <footer>
+        <span class="muted">"{session.progress.turn.with_noun("round", "rounds")} so far"</span>
+        <button class="link" on.click={await confirm_start_over()}>"Start over"</button>
+      </footer>
+    }
+  </aside>
+}
+
+fn confirm_start_over() {
+  is_sure = await dialog.confirm(
+    "Start over?",
+    detail: "This forgets which amino acids you know, and all your mix-ups.",
+    accept: "Forget it all",
+    is_destructive: true,
+  )
+  if is_sure { session.start_over() }
+}
