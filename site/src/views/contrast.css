@@ -1,7 +1,6 @@
-.contrast { display: grid; grid-template-columns: repeat(2, minmax(0, 1fr)); gap: 0.5rem }
+.contrast { display: grid; grid-template-columns: repeat(2, minmax(0, 1fr)); gap: 0.6rem 1rem }
 
 figure { --mark-fill: color-mix(in srgb, var(--mark) 20%, transparent) }
-figure :global(svg) { height: var(--picture-height, 11rem) }
 .built { --mark: var(--bad) }
 .real { --mark: var(--good) }
 

@@ -1,13 +1,34 @@
-.seats { display: grid; grid-auto-columns: minmax(0, 1fr); grid-auto-flow: column }
+/* The boards give up whatever room a clue needs. They share a row, so a pair is at one scale. */
+.seats {
+  display: grid;
+  grid-template-rows: auto auto minmax(0, 1fr);
+  grid-auto-columns: minmax(0, 1fr);
+  height: calc(var(--board-height) + 4.6rem);
+}
 
-/* The seats have a set height, and the board gives up whatever room a clue needs. */
-.seat { position: relative; display: flex; flex-direction: column; height: calc(var(--board-height) + 4.6rem) }
-.seat :global(.board) { flex: 1; height: auto; min-height: 0 }
+.seat { position: relative; display: grid; grid-row: 1 / -1; grid-template: subgrid / minmax(0, 1fr) }
+.seat > :global(svg.board) { grid-row: 3; height: 100% }
+
+.welcome {
+  position: absolute;
+  inset: 5.5rem 1rem 36%;
+  display: grid;
+  place-content: center;
+  place-items: center;
+  gap: 0.5rem;
+  text-align: center;
+  text-wrap: balance;
+  pointer-events: none;
+}
+
+.welcome p { max-width: 27rem; color: var(--muted-foreground) }
+.welcome .lead { color: var(--foreground); font: italic 1.3rem/1.3 var(--font-heading) }
+.welcome :global(svg) { width: 1.75rem; height: 1.75rem; color: var(--primary-text) }
 
 .prompt small { color: var(--muted-foreground); font: 500 0.95rem var(--font-sans); letter-spacing: 0; white-space: nowrap }
 
 .clue {
-  align-self: center;
+  place-self: start center;
   margin: 0.3rem 0.4rem 0;
   padding: 0.25rem 0.7rem;
   border-radius: 0.6rem;
@@ -21,12 +42,17 @@
 
 .pair { --board-height: clamp(15rem, 100dvh - 24rem, 32rem) }
 .pair-notice { padding: 0.45rem; color: var(--near); font-size: 0.9rem; font-weight: 600; text-align: center }
-.pair .seats { gap: 0.5rem; padding: 0 0.5rem 0.35rem }
+.pair .seats { column-gap: 0.5rem; padding: 0 0.5rem 0.35rem }
 .pair .seat { border: 2px dashed var(--border); border-radius: 0.8rem; cursor: pointer }
 .pair .seat.active { border: 2px solid var(--primary-text); background: color-mix(in srgb, var(--primary) 4%, transparent); cursor: auto }
 
 footer { display: flex; gap: 0.25rem; padding: 0.6rem 0.75rem; border-top: 1px solid var(--border); background: var(--card) }
 footer :global(.primary) { flex: 0 1 9rem; margin-left: auto }
+
+@media (max-width: 40rem), (max-height: 44rem) {
+  .welcome .lead { font-size: 1.05rem }
+  .welcome .more { display: none }
+}
 
 @media (max-width: 40rem) {
   .pair .prompt { padding-inline: 0.1rem }

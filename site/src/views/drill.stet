@@ -1,4 +1,5 @@
 // The drill's screen, which shows a round and then how it went.
+import icons { Icon }
 import ../chemistry/lore
 import ../learning/answer { Question }
 import ../learning/round { Attempt, Round }
@@ -54,6 +55,7 @@ fn nudge(round: Round) -> Text? {
 view Seat(attempt: Attempt, board: Int, is_active: Bool) {
   <div class="seat" class.active={is_active} on.click={session.activate(board)}>
     <Prompt question={attempt.question}/>
+    if session.progress.turn == 0 and attempt.bench.is_at_start() { <Welcome/> }
     if attempt.is_left_bare { <p class="bare">"No side chain"</p> }
     <Board
       bench={attempt.bench}
@@ -66,6 +68,18 @@ view Seat(attempt: Attempt, board: Int, is_active: Bool) {
       }
       on.submit={session.check()}
     />
+  </div>
+}
+
+view Welcome() {
+  <div class="welcome">
+    <p class="lead">
+      "All twenty amino acids share this backbone. They differ only in the branch that grows from it."
+    </p>
+    <p class="more">
+      "Build it from memory, with the buttons or by typing C, N, O and S. If you're stuck, press Show me."
+    </p>
+    <Icon name={icons.arrow_down}/>
   </div>
 }
 
@@ -92,7 +106,7 @@ view Prompt(question: Question) {
   if question.head_start is some(given) {
     <p class="clue">
       if given > 0 {
-        <b>"{given} of {acid.usual_drawing().side_size()} atoms placed. "</b>
+        <b>"{given} of {acid.usual_drawing().side_size()} atoms given. "</b>
       }
       {lore.clue(acid)}
     </p>

@@ -40,7 +40,7 @@ test "a structure that's one atom off is shown beside the real one, and returns 
   expect [answer(tab, "c"), answer(tab, "c s")] == ["Yes, that's alanine.", "Yes, that's cysteine."]
 
   expect asked(tab) == ["Serine Ser · S"] and tab.texts(css(".board .ball")) == ["Cα", "N", "C"]
-  expect tab.texts(css(".clue")) == ["1 of 2 atoms placed. Alanine with an oxygen on the end."]
+  expect tab.texts(css(".clue")) == ["1 of 2 atoms given. Alanine with an oxygen on the end."]
   tab.click("Check")
   expect tab.is_visible("That much was given. Add the rest first.")
   type_keys(tab, "o enter")

@@ -4,7 +4,7 @@
 .specimen header { display: flex; align-items: center; gap: 0.75rem }
 .specimen h2 { font-size: 1.2rem; line-height: 1.2 }
 .specimen p { margin: 0; font-size: 0.875rem }
-.picture { height: 13rem }
+.picture { --picture-height: 13rem }
 
 .letter {
   display: grid;

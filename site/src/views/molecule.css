@@ -1,4 +1,4 @@
-.molecule { display: block; width: 100%; height: 100%; user-select: none }
+.molecule { display: block; width: 100%; height: var(--picture-height, 11rem); user-select: none }
 
 .backbone path { fill: none; stroke-linecap: round; stroke-linejoin: round }
 .ribbon { stroke: var(--ribbon); stroke-width: 0.72 }

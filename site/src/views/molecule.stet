@@ -6,8 +6,8 @@ import ../drawing/point { Frame, Point }
 import ../drawing/sketch { Sketch }
 
 // Drawings that are shown together share a frame, so that they're at the same scale.
-pub fn frame_for(sketches: [Sketch], least_height: F64 = 2.5) -> Frame {
-  corners = [Point { x: -1.3, y: 0.6 }, Point { x: 1.3, y: -least_height }].list()
+pub fn frame_for(sketches: [Sketch], least_height: F64 = 2.2) -> Frame {
+  corners = [Point { x: -1.35, y: 0.6 }, Point { x: 1.35, y: -least_height }].list()
   Frame.around(sketches.flat_map(sketch => sketch.points) + corners, 0.55)
 }
 

@@ -1,7 +1,7 @@
-.reports { display: grid; grid-template-columns: repeat(auto-fit, minmax(min(22rem, 100%), 1fr)); gap: 1rem }
+.reports { display: grid; grid-template-columns: repeat(auto-fit, minmax(min(22rem, 100%), 1fr)); align-items: start; gap: 1rem }
 
 .report {
-  --picture-height: clamp(11rem, 100dvh - 29rem, 22rem);
+  --picture-height: clamp(11rem, 100dvh - 30rem, 20rem);
   display: flex;
   flex-wrap: wrap;
   align-content: start;
@@ -20,7 +20,6 @@
 hgroup { text-align: center; text-wrap: balance }
 h2 { color: var(--verdict); font: 700 clamp(1.5rem, 5vw, 2.1rem) / 1.15 var(--font-heading) }
 hgroup p { margin-top: 0.3rem }
-.portrait { height: calc(var(--picture-height) + 3rem) }
 .right .portrait { animation: cheer 0.6s ease-out; transform-origin: bottom }
 .lore { align-self: center; padding: 0.6rem 1rem; border-radius: 0.7rem; background: var(--paper); font-size: 0.95rem }
 
