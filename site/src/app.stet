@@ -3,16 +3,19 @@ import icons { Icon }
 import widgets/dialog
 import widgets/shortcuts
 import widgets/tabs
+import ./learning/schedule { Topic }
 import ./session
 import ./views/drill { Drill }
 import ./views/gallery { Gallery }
 import ./views/help { Help }
 import ./views/keys { page_keys }
+import ./views/mix_ups { MixUps }
 import ./views/sandbox { Sandbox }
 
 table Screen | label: Str {
   drill      | "Drill"
   gallery    | "The twenty"
+  mix_ups    | "Mix-ups"
   sandbox    | "Free build"
 }
 
@@ -21,7 +24,7 @@ var shows_help = false
 var listener = shortcuts.Listener()
 
 fn press(event: KeyEvent) {
-  if @screen == :gallery { return }
+  if @screen is :gallery | :mix_ups { return }
   command = @listener.press(event, page_keys()) else return
   if @screen == :drill { session.run(command) } else { sandbox.run(command) }
 
@@ -29,8 +32,13 @@ fn press(event: KeyEvent) {
   Window.focus("board")
 }
 
+fn practice(topic: Topic) {
+  @screen = :drill
+  session.start(topic)
+}
+
 view Page() {
-  <div class="page" on.keydown={press(event)}>
+  <div class="page" id="top" on.keydown={press(event)}>
     <header class="masthead">
       <h1><img src="/icon.svg" alt="" width="28" height="28"/>"Side Chains"</h1>
       <tabs.Tabs
@@ -50,7 +58,8 @@ view Page() {
       <tabs.Panel id="screens">
         match @screen {
           :drill => <Drill/>
-          :gallery => <Gallery/>
+          :gallery => <Gallery on.practice={practice(value)}/>
+          :mix_ups => <MixUps on.practice={practice(value)}/>
           :sandbox => <Sandbox/>
         }
       </tabs.Panel>

@@ -21,6 +21,7 @@ pub fn start(topic: Topic) {
   @round = Round(@progress, topic, @asking)
   @answers = none
   Window.focus("board")
+  Window.scroll_to("top")
 }
 
 pub fn next() { start(next_topic(@progress)) }

@@ -37,6 +37,23 @@ pub fn verdict(answer: Answer, progress: Progress) -> Verdict {
   }
 }
 
+// A pair gets a single verdict if both were right or both were shown. Otherwise each gets its own.
+pub fn pair_verdict(answers: [Answer], pair: Pair, progress: Progress) -> Verdict? {
+  if answers.all(answer => answer.built is none) {
+    headline = "Here are {pair.first.name} and {pair.second.name}."
+    return Verdict { tone: :shown, headline, consequence: "They'll come back, with help." }
+  }
+
+  if answers.any(answer => answer.outcome() != :right) { return none }
+  consequence = if progress.is_unsettled(pair) {
+    "They'll come back together, for you to build with no help."
+  } else {
+    "You've told them apart, so that mix-up is settled."
+  }
+
+  Verdict { tone: :right, headline: "Yes, both are right.", consequence }
+}
+
 // A slip from the right answer is the kindest reading, so that's tried before a slip from another.
 fn name_the_miss(built: Structure, asked: Acid) -> (Tone, Text) {
   if compare(built, asked).closeness is :slip(slip) {

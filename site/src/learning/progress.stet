@@ -108,7 +108,7 @@ pub fn Progress.record_round(edit self, answers: [Answer]) {
   @turn += 1
 }
 
-fn pair_asked(answers: [Answer]) -> Pair? {
+pub fn pair_asked(answers: [Answer]) -> Pair? {
   [a, b] = answers else return none
   if a.question.acid == b.question.acid { none } else { Pair(a.question.acid, b.question.acid) }
 }

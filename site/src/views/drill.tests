@@ -144,3 +144,42 @@ test "saved progress that can't be read gives a fresh drill" {
   expect answer(tab, "c o") == "Yes, that's serine."
   expect tab.is_visible("1 round so far")
 }
+
+test "a mix-up is listed, and is settled once both are built with no help" {
+  tab = open_tab("/")
+  tab.click("Mix-ups")
+  expect tab.is_visible("No mix-ups yet")
+  tab.click("The twenty")
+  tab.click("Practice Glutamate")
+  expect answer(tab, "c c o d left o") == "That's aspartate, not glutamate."
+
+  tab.click("Mix-ups")
+  expect tab.texts(css(".mix-up footer span")) == ["Coming back", "1 mix-up"]
+  expect tab.is_visible("Aspartate has one carbon fewer than glutamate.")
+  tab.click("Practice Aspartate and glutamate")
+  type_keys(tab, "c c o d left o enter c o d left o enter")
+  expect tab.is_visible("They'll come back together, for you to build with no help.")
+
+  tab.click("Mix-ups")
+  tab.click("Practice Aspartate and glutamate")
+  expect asked(tab) == ["D", "Glutamate Glu · E"]
+  type_keys(tab, "c c o d left o enter c c c o d left o enter")
+  expect tab.is_visible("You've told them apart, so that mix-up is settled.")
+  tab.click("Mix-ups")
+  expect tab.texts(css(".mix-up footer span")) == ["Told apart", "1 mix-up"]
+
+  tab.click("The twenty")
+  expect tab.texts(css(".acidic footer span")) == ["Known", "2 of 2", "Learning", "2 of 3"]
+}
+
+test "the tools go to whichever board of a pair was last clicked" {
+  tab = open_tab("/")
+  tab.click("No side chain")
+  tab.click("Mix-ups")
+  tab.click("Practice Serine and glycine")
+  tab.click("Your side chain for Glycine")
+  tab.click("No side chain")
+  expect tab.count(css(".bare")) == 1 and tab.count(css(".report")) == 0
+  for target in ["Add oxygen", "Check"] { tab.click(target) }
+  expect tab.is_visible("Yes, both are right.")
+}

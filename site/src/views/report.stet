@@ -4,17 +4,26 @@ import ../chemistry/comparison { Comparison, compare, compare_with_all }
 import ../chemistry/lore
 import ../drawing/sketch { Sketch }
 import ../learning/answer { Answer }
-import ../learning/feedback
+import ../learning/feedback { Verdict }
+import ../learning/progress { pair_asked }
 import ../session
 import ./contrast { Contrast }
+import ./mix_ups { PairContrast }
 import ./molecule { Molecule, frame_for }
 import ./ranking { Ranking }
 import ./step_button { StepButton }
 
 pub view Reports(answers: List<Answer>) {
   <div class="reports">
-    for board, answer in answers key board {
-      <Report answer={answer} sketch={session.round.attempts[board].bench.sketch()}/>
+    if pair_asked(answers) is some(pair)
+        and feedback.pair_verdict(answers, pair, session.progress) is some(verdict) {
+      <article class="report panel {verdict.tone.name}">
+        <div class="story"><Headline verdict={verdict}/><PairContrast pair={pair}/></div>
+      </article>
+    } else {
+      for board, answer in answers key board {
+        <Report answer={answer} sketch={session.round.attempts[board].bench.sketch()}/>
+      }
     }
   </div>
   <div class="onward">
@@ -39,7 +48,7 @@ view Report(answer: Answer, sketch: Sketch) {
 
   <article class="report panel {@verdict.tone.name}">
     <div class="story">
-      <hgroup><h2>{@verdict.headline}</h2><p>{@verdict.consequence}</p></hgroup>
+      <Headline verdict={@verdict}/>
       match @verdict.tone {
         :right => <Portrait acid={@asked} sketch={sketch}/>
         :shown => <Portrait acid={@asked} sketch={Sketch.of_acid(@asked)}/>
@@ -71,6 +80,10 @@ view Report(answer: Answer, sketch: Sketch) {
       </section>
     }
   </article>
+}
+
+view Headline(verdict: Verdict) {
+  <hgroup><h2>{verdict.headline}</h2><p>{verdict.consequence}</p></hgroup>
 }
 
 view Portrait(acid: Acid, sketch: Sketch) {

@@ -1,0 +1,63 @@
+// The pairs that the learner has confused, with what sets each apart.
+import ../chemistry/comparison { compare }
+import ../drawing/sketch { Sketch }
+import ../learning/progress { Pair }
+import ../learning/schedule { Topic }
+import ../session
+import ./contrast { Contrast }
+
+pub view MixUps(on.practice: Topic) {
+  live pairs = session.progress.confused_pairs()
+
+  if @pairs.is_empty() {
+    <div class="none panel">
+      <h2>"No mix-ups yet"</h2>
+      <p class="muted">
+        "If you're asked for one amino acid and build another, the two will appear here. This pair catches most people:"
+      </p>
+      <PairContrast pair={Pair(:leucine, :isoleucine)}/>
+    </div>
+  } else {
+    <div class="mix-ups">
+      for pair in @pairs key pair {
+        <MixUp pair={pair} on.practice={on.practice(:two(pair))}/>
+      }
+    </div>
+  }
+}
+
+view MixUp(pair: Pair, on.practice) {
+  names = "{pair.first.label} and {pair.second.name}"
+
+  <article class="mix-up panel">
+    <h2>{names}</h2>
+    <PairContrast pair={pair}/>
+    <footer>
+      if session.progress.is_unsettled(pair) {
+        <span class="badge warning">"Coming back"</span>
+      } else {
+        <span class="badge success">"Told apart"</span>
+      }
+      <span class="times muted">
+        {session.progress.times_confused(pair).with_noun("mix-up", "mix-ups")}
+      </span>
+      <button class="small" aria-label="Practice {names}" on.click={on.practice()}>
+        "Practice"
+      </button>
+    </footer>
+  </article>
+}
+
+// Neither of the two is a mistake, so their differences are marked in one color.
+pub view PairContrast(pair: Pair) {
+  live sketch = Sketch.of_acid(pair.first)
+
+  <div class="even">
+    <Contrast
+      sketch={@sketch}
+      caption={pair.first.label}
+      subject={pair.first.label}
+      comparison={compare(@sketch.structure, pair.second)}
+    />
+  </div>
+}
