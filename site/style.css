@@ -6,7 +6,7 @@
   --radius: 0.6rem;
   --font-heading: "Iowan Old Style", "Palatino Linotype", Palatino, Georgia, "Liberation Serif", serif;
 
-  --paper: light-dark(#f6f3ec, #141816);
+  --paper: light-dark(#f6f3ec, #0f0d0b);
   --ribbon: light-dark(#dcebe4, #23382f);
   --spine: light-dark(#94b5a7, #55796a);
   --rod: light-dark(#7d8884, #93a09b);
@@ -39,7 +39,7 @@ aside h2 { font-size: 1rem }
   --board-height: clamp(16rem, 100dvh - 21.5rem, 34rem);
   background-image: radial-gradient(var(--border) 1px, transparent 1.2px);
   background-size: 1.4rem 1.4rem;
-  overflow: hidden;
+  overflow: clip;
 }
 
 .prompt { padding: 0.9rem 0.5rem 0; text-align: center }
@@ -52,6 +52,7 @@ aside h2 { font-size: 1rem }
 
 @media (max-width: 40rem) {
   .page { padding-inline: 0.625rem }
+  .workbench { --board-height: clamp(14rem, 100dvh - 26rem, 30rem) }
   .masthead { padding: 0.25rem 0 0.6rem }
   .masthead [role="tablist"] { order: 1; width: 100% }
 }

@@ -46,7 +46,7 @@
 .pair .seat { border: 2px dashed var(--border); border-radius: 0.8rem; cursor: pointer }
 .pair .seat.active { border: 2px solid var(--primary-text); background: color-mix(in srgb, var(--primary) 4%, transparent); cursor: auto }
 
-footer { display: flex; gap: 0.25rem; padding: 0.6rem 0.75rem; border-top: 1px solid var(--border); background: var(--card) }
+footer { position: sticky; bottom: 0; display: flex; gap: 0.25rem; padding: 0.6rem 0.75rem; border-top: 1px solid var(--border); background: var(--card) }
 footer :global(.primary) { flex: 0 1 9rem; margin-left: auto }
 
 @media (max-width: 40rem), (max-height: 44rem) {
@@ -55,7 +55,8 @@ footer :global(.primary) { flex: 0 1 9rem; margin-left: auto }
 }
 
 @media (max-width: 40rem) {
-  .pair .prompt { padding-inline: 0.1rem }
+  .pair { --board-height: clamp(14rem, 100dvh - 28.5rem, 30rem) }
+  .pair .prompt { padding: 0.4rem 0.1rem 0 }
   .pair .prompt h2 { font-size: 1.3rem }
   .pair .prompt p, .pair .clue, .pair-notice { font-size: 0.75rem }
   .pair .prompt small { display: block; font-size: 0.8rem }

@@ -19,10 +19,11 @@ pub view Help(on.close) {
           <li>"Pick a bond to double it."</li>
           <li>"To close a ring, drag from one atom to another, or press Ring."</li>
           <li>"Drag from an atom into the open to grow a carbon that way."</li>
+          <li>"Enter checks your answer, and then goes on to the next."</li>
         </ul>
         <h3>"What counts"</h3>
         <ul>
-          <li>"Atoms and bonds count, double bonds too. Where you put them doesn't."</li>
+          <li>"Atoms and bonds count, double bonds too. The layout doesn't."</li>
           <li>"Leave out hydrogens and charges."</li>
           <li>"Any equivalent way to draw a ring's double bonds is right."</li>
         </ul>
