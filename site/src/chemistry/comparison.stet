@@ -1,8 +1,9 @@
 // Compares a structure with all twenty real ones.
 import ./acids { Acid }
+import ./identity { is_drawing_of }
 import ./matching { are_same }
 import ./overlap { Match, shared_atoms }
-import ./slips { Slip, find_slip }
+import ./slips { Slip, find_slip, is_one_atom_off }
 import ./structure { Structure }
 
 pub type Closeness = same | slip(Slip) | apart
@@ -41,14 +42,15 @@ fn Comparison.distance_key(self) -> (Int, Int) {
 
 pub fn compare(built: Structure, acid: Acid) -> Comparison {
   claim result.acid == acid
+  claim (result.closeness == :same) == is_drawing_of(built, acid)
 
-  var best = compare_drawing(built, acid, acid.usual_drawing())
-  for drawing in acid.drawings()[1..] {
-    other = compare_drawing(built, acid, drawing)
-    if other.distance_key() < best.distance_key() { best = other }
+  // Being one atom off any of its drawings is noticed.
+  claim if result.closeness == :apart {
+    not any real in acid.drawings() { is_one_atom_off(built, real) }
   }
 
-  best
+  comparisons = acid.drawings().map(drawing => compare_drawing(built, acid, drawing))
+  comparisons.min_by(it => it.distance_key()) else panic("every amino acid has a drawing")
 }
 
 fn compare_drawing(built: Structure, acid: Acid, real: Structure) -> Comparison {
@@ -67,7 +69,7 @@ fn compare_drawing(built: Structure, acid: Acid, real: Structure) -> Comparison 
 // The nearest comes first.
 pub fn compare_with_all(built: Structure) -> List<Comparison> {
   claim result.size == 20
-  claim every acid: Acid { result.any(comparison => comparison.acid == acid) }
+  claim every acid: Acid { result.has(compare(built, acid)) }
 
   Acid.all.map(acid => compare(built, acid)).sorted_by(comparison => comparison.distance_key())
 }

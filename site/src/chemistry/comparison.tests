@@ -48,3 +48,13 @@ test "the overlap is the same size from either side" (steps: List<(u8, Element)>
   real = acid.usual_drawing()
   expect shared_atoms(built, real).size == shared_atoms(real, built).size
 }
+
+// These have the most ways to be laid over a ring, which is what makes the search slow.
+test "large and tangled structures are compared too" {
+  bush = "C(C(C)(C)C)(C(C)(C)C)C(C)(C)CN"
+  cage = "C123C45C16C27C34C58C69C7C8C9CCCN"
+  lattice = "C12C3C4C1C5C2C6C3C7C4C5C6C7N"
+  for tangle in [bush, cage, lattice] {
+    expect compare_with_all(parse(tangle))[0].closeness == :apart
+  }
+}

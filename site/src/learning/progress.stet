@@ -80,6 +80,15 @@ pub fn Progress.record_round(edit self, answers: [Answer]) {
     if answers.any(it => confuses(it, pair)) { @is_unsettled(pair) }
   }
 
+  // Whatever was missed is shaky afterward, so long as the round didn't ask for it twice.
+  claim every at in 0..answers.size {
+    if every later in at + 1..answers.size {
+      answers[later].question.acid != answers[at].question.acid
+    } {
+      (@card(answers[at].question.acid).standing() == :shaky) == (answers[at].outcome() != :right)
+    }
+  }
+
   // A pair is only let go when both were built side by side, rightly and with no help.
   claim every pair: Pair {
     if old @is_unsettled(pair) and not @is_unsettled(pair) {

@@ -71,6 +71,8 @@ pub fn Round.change_cues(edit self, progress: Progress, asking: Asking) {
 
 // Returns the answers if every board has one, and otherwise moves to a board that doesn't.
 pub fn Round.hand_in(edit self) -> List<Answer>? {
+  claim (result is not none) == (old @attempts).all(attempt => attempt.is_answered())
+
   if not @attempts[@active].is_answered() {
     @is_nudging = true
     return none
