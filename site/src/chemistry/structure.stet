@@ -81,7 +81,7 @@ pub fn Structure.skeleton(self) -> Structure {
 // Takes an atom out, and moves each later one down a place. If the atom was a link between two
 // others, they're joined by a bond of order `bridge`, which closes the gap.
 pub fn Structure.without(self, atom: Int, bridge: Int = unbonded) -> Structure {
-  var rest = self
+  var rest = copy self
   if @neighbors(atom) is [a, b] and @order(a, b) == unbonded { rest.set_order(a, b, bridge) }
   rest.atoms.remove(atom)
   rest.bonds.retain(bond => not bond.touches(atom))

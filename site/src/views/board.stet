@@ -68,11 +68,12 @@ pub view Board(
     role="application"
     aria-label={label}
     tabindex="0"
-    on.focus={on.enter()}
+    on.focusin={on.enter()}
     on.keydown={press(event)}
     on.pointermove={follow(event)}
     on.pointerup={release(event)}
     on.pointercancel={@drag = none}
+    on.pointerleave={@drag = none}
   >
     <g
       class="scene"
@@ -90,8 +91,10 @@ pub view Board(
           to={@sketch.points[bond.to]}
           order={bond.order}
           role="button"
+          tabindex="-1"
           aria-label="{kind} bond from {atom_name(@sketch.structure, bond.from)} to {atom_name(@sketch.structure, bond.to)}"
           on.click={on.command(:bond(bond.from, bond.to))}
+          on.keydown.space.prevent={on.command(:bond(bond.from, bond.to))}
         />
       }
       for atom, element in @sketch.structure.atoms key atom {
@@ -102,10 +105,12 @@ pub view Board(
           class.selected={is_active and atom == bench.selected()}
           class.waiting={bench.ring_from == atom}
           role="button"
+          tabindex="-1"
           aria-label={atom_name(@sketch.structure, atom)}
           on.pointerdown={hold(atom, event)}
           on.pointermove={}
           on.click={pick(atom)}
+          on.keydown.space.prevent={on.command(:pick(atom))}
         />
       }
     </g>

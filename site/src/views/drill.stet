@@ -7,7 +7,6 @@ import ../session
 import ./board { Board, Guidance }
 import ./report { Reports }
 import ./scoreboard { Scoreboard }
-import ./step_button { StepButton }
 import ./toolbar { Toolbar }
 
 pub view Drill() {
@@ -31,17 +30,17 @@ view Workbench(round: Round) {
     <Guidance bench={round.bench()} nudge={nudge(round)}/>
     <Toolbar bench={round.bench()} on.command={session.run(value)}/>
     <footer>
-      <StepButton class="ghost" on.press={session.give_up()}>
+      <button class="ghost" on.click={session.give_up()}>
         if round.is_pair() { "Show me both" } else { "Show me" }
-      </StepButton>
-      <StepButton
+      </button>
+      <button
         class="ghost"
         disabled={round.bench().structure().side_size() > 0}
-        on.press={session.leave_bare()}
+        on.click={session.leave_bare()}
       >
         "No side chain"
-      </StepButton>
-      <StepButton class="primary" on.press={session.check()}>"Check"</StepButton>
+      </button>
+      <button class="primary" on.click={session.check()}>"Check"</button>
     </footer>
   </section>
 }
@@ -53,7 +52,7 @@ fn nudge(round: Round) -> Text? {
 }
 
 view Seat(attempt: Attempt, board: Int, is_active: Bool) {
-  <div class="seat" class.active={is_active} on.click={session.activate(board)}>
+  <div class="seat" role="presentation" class.active={is_active} on.click={session.activate(board)}>
     <Prompt question={attempt.question}/>
     if session.progress.turn == 0 and attempt.bench.is_at_start() { <Welcome/> }
     if attempt.is_left_bare { <p class="bare">"No side chain"</p> }

@@ -11,7 +11,6 @@ import ./contrast { Contrast }
 import ./mix_ups { PairContrast }
 import ./molecule { Molecule, frame_for }
 import ./ranking { Ranking }
-import ./step_button { StepButton }
 
 pub view Reports(answers: List<Answer>) {
   <div class="reports">
@@ -27,16 +26,16 @@ pub view Reports(answers: List<Answer>) {
     }
   </div>
   <div class="onward">
-    <StepButton
+    <button
       class="primary"
       aria-description={answers
         .map(it => feedback.verdict(it, session.progress).headline)
         .join(" ")}
       autofocus
-      on.press={session.next()}
+      on.click={session.next()}
     >
       "Next"
-    </StepButton>
+    </button>
   </div>
 }
 

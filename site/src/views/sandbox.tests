@@ -144,3 +144,17 @@ test "the keys swap, erase and undo, but not from behind the help or the gallery
   tab.click("Free build")
   expect name_shown(tab) == "Alanine"
 }
+
+test "a letter that's typed in the Swap menu doesn't add an atom behind it" {
+  tab = open_sandbox()
+  for target in ["Add carbon", "Swap"] { tab.click(target) }
+  for key in ["o", "escape"] { tab.press(key) }
+  expect name_shown(tab) == "Alanine" and not tab.is_visible("Make it oxygen")
+}
+
+test "the keys go on working after the atom that was clicked is erased" {
+  tab = open_sandbox()
+  for target in ["Add carbon", "Add carbon", "Carbon 2"] { tab.click(target) }
+  for key in ["backspace", "o"] { tab.press(key) }
+  expect name_shown(tab) == "Serine"
+}
