@@ -183,3 +183,46 @@ test "the tools go to whichever board of a pair was last clicked" {
   for target in ["Add oxygen", "Check"] { tab.click(target) }
   expect tab.is_visible("Yes, both are right.")
 }
+
+// How a learner would type each side chain. These were written by hand, and not from the drawings.
+table keys_for(letter: Str) -> Str {
+  "A"  => "c"
+  "C"  => "c s"
+  "D"  => "c c o left o d"
+  "E"  => "c c c o d left o"
+  "F"  => "c c c c d c c d c r left left left left left enter d"
+  "H"  => "c c n c d n c r left left left left enter d"
+  "I"  => "c c left c c"
+  "K"  => "c c c c n"
+  "L"  => "c c c left c"
+  "M"  => "c c s c"
+  "N"  => "c c n left o d"
+  "P"  => "c c c r left left left enter"
+  "Q"  => "c c c o d left n"
+  "R"  => "c c c n c d n left n"
+  "S"  => "c o"
+  "T"  => "c o left c"
+  "V"  => "c c left c"
+  "W"  => "c c c d n c c d r left left left left enter c c d c c d r left left left left left enter"
+  "Y"  => "c c c d c c d c c d r left left left left left enter left left o"
+  else => ""
+}
+
+test "someone who knows them all is right every time, and is told so" {
+  set_time_limit(120s)
+  tab = open_tab("/")
+  tab.click("Letters")
+  for _ in 0..60 {
+    letter = asked(tab).join("")
+    if letter == "G" {
+      tab.click("No side chain")
+    } else {
+      type_keys(tab, "{keys_for(letter)} enter")
+    }
+
+    expect (letter, tab.count(css(".report.right"))) == (letter, 1)
+    tab.press("enter")
+  }
+
+  expect tab.is_visible("You know all twenty!") and tab.count(css(".tiles .known")) == 20
+}
