@@ -10,11 +10,17 @@ import ./scoreboard { Scoreboard }
 import ./toolbar { Toolbar }
 
 pub view Drill() {
-  if session.answers is some(answers) {
-    <Reports answers={answers}/>
-  } else {
-    <div class="with-aside"><Workbench round={session.round}/><Scoreboard/></div>
-  }
+  // A wrong structure is ranked against all twenty, which needs the scoreboard's room.
+  is_ranking = (session.answers else []).any(it => it.built is not none and it.outcome() != :right)
+
+  <div class.with-aside={not is_ranking}>
+    if session.answers is some(answers) {
+      <div><Reports answers={answers}/></div>
+    } else {
+      <Workbench round={session.round}/>
+    }
+    if not is_ranking { <Scoreboard/> }
+  </div>
 }
 
 view Workbench(round: Round) {

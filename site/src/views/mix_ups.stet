@@ -13,7 +13,7 @@ pub view MixUps(on.practice: Topic) {
     <div class="none panel">
       <h2>"No mix-ups yet"</h2>
       <p class="muted">
-        "If you're asked for one amino acid and build another, the two will appear here. This pair catches most people:"
+        "If you're asked for one amino acid and build another, the two will appear here. Here's a classic:"
       </p>
       <PairContrast pair={Pair(:leucine, :isoleucine)}/>
     </div>

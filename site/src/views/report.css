@@ -1,7 +1,7 @@
 .reports { display: grid; grid-template-columns: repeat(auto-fit, minmax(min(22rem, 100%), 1fr)); align-items: start; gap: 1rem }
 
 .report {
-  --picture-height: clamp(11rem, 100dvh - 30rem, 20rem);
+  --picture-height: clamp(14rem, 100dvh - 27rem, 21rem);
   display: flex;
   flex-wrap: wrap;
   align-content: start;

@@ -12,6 +12,7 @@ h3 { font-size: 0.85rem }
   border: 2px solid transparent;
   border-radius: 22%;
   font: 700 1.25rem var(--font-heading);
+  transition: background-color 0.6s, border-color 0.6s, color 0.6s;
 }
 
 .unseen { background: var(--paper); color: var(--muted-foreground) }
