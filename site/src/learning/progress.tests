@@ -48,3 +48,13 @@ test "a pair is settled by building both side by side with no help, until it's c
   expect progress.is_unsettled(pair) and progress.times_confused(pair) == 3
   expect json.try_decode<Progress>(json.encode(progress)) == progress
 }
+
+test "pairs are listed with the unsettled ones first, and then the most often confused" {
+  (once, twice, settled) =
+    (Pair(:serine, :alanine), Pair(:valine, :leucine), Pair(:lysine, :arginine))
+  var progress = Progress {}
+  progress.mix_ups[settled] = MixUp { times: 5, due: none }
+  progress.mix_ups[once] = MixUp { times: 1, due: 3 }
+  progress.mix_ups[twice] = MixUp { times: 2, due: 9 }
+  expect progress.confused_pairs() == [twice, once, settled]
+}

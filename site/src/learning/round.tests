@@ -37,3 +37,10 @@ test "a pair is handed in once both boards have an answer" {
   round.leave_bare()
   expect (round.hand_in() else []).map(answer => answer.outcome()) == [:right, :right]
 }
+
+test "building on a board that was left bare takes that answer back" {
+  var round = Round(Progress {}, :one(:glycine), :names)
+  round.leave_bare()
+  for command in [Command.add(:carbon), :undo] { round.run(command) }
+  expect round.hand_in() is none
+}

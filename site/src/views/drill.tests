@@ -47,6 +47,16 @@ test "a structure that's one atom off is shown beside the real one, and returns 
   expect tab.is_visible("Next time you'll get no help with it.")
 }
 
+test "a ring with no double bonds is told which bonds it lacks" {
+  tab = open_tab("/")
+  tab.click("The twenty")
+  tab.click("Practice Phenylalanine")
+  type_keys(tab, "c c c c c c c r left left left left left enter enter")
+  expect tab.is_visible("Phenylalanine's atoms, but not its bonds.")
+  expect tab.texts(css(".ranking .note"))[..3] == ["bonds differ", "7 of 8 atoms", "7 of 10 atoms"]
+  expect (tab.count(css(".built .marked")), tab.count(css(".real .stick.marked"))) == (0, 3)
+}
+
 test "a structure that's far off is named for whatever it's near" {
   tab = open_tab("/")
   expect answer(tab, "c c c c c n") == "Not serine, but one atom off lysine."
@@ -165,6 +175,7 @@ test "a mix-up is listed, and is settled once both are built with no help" {
   expect asked(tab) == ["D", "Glutamate Glu · E"]
   type_keys(tab, "c c o d left o enter c c c o d left o enter")
   expect tab.is_visible("You've told them apart, so that mix-up is settled.")
+  expect tab.is_visible("You know 1 of 20") and tab.count(css(".pairs li")) == 0
   tab.click("Mix-ups")
   expect tab.texts(css(".mix-up footer span")) == ["Told apart", "1 mix-up"]
 

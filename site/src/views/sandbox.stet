@@ -36,7 +36,11 @@ pub view Sandbox() {
       />
     </aside>
     if @compared is some(acid) {
-      <dialog.Dialog class="closer-look" aria-label="Yours beside {acid.name}" on.close={@compared = none}>
+      <dialog.Dialog
+        class="closer-look"
+        aria-label="Yours beside {acid.name}"
+        on.close={@compared = none}
+      >
         <Contrast sketch={@bench.sketch()} caption="Yours" comparison={compare(@structure, acid)}/>
         <footer><button on.click={@compared = none}>"Close"</button></footer>
       </dialog.Dialog>
