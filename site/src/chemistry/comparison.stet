@@ -44,7 +44,11 @@ pub fn compare(built: Structure, acid: Acid) -> Comparison {
   claim result.acid == acid
   claim (result.closeness == :same) == is_drawing_of(built, acid)
 
-  // Being one atom off any of its drawings is noticed.
+  // Being one atom off any of its drawings is noticed, and nothing else is called that.
+  claim if result.closeness is :slip(slip) and not slip.is_in_bonds() {
+    any real in acid.drawings() { is_one_atom_off(built, real) }
+  }
+
   claim if result.closeness == :apart {
     not any real in acid.drawings() { is_one_atom_off(built, real) }
   }

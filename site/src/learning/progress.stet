@@ -69,6 +69,12 @@ spec fn confuses(answer: Answer, pair: Pair) -> Bool {
     or (answer.question.acid == pair.second and answer.outcome() == :mixed_up(pair.first))
 }
 
+// A miss makes an amino acid shaky, and help never counts toward knowing it from memory.
+spec fn fits(standing: Standing, answer: Answer) -> Bool {
+  (standing == :shaky) == (answer.outcome() != :right)
+    and not (standing == :known and answer.question.has_help())
+}
+
 // A round has one answer, or two if a pair was asked side by side.
 pub fn Progress.record_round(edit self, answers: [Answer]) {
   // Each mix-up is counted once, between the right two names, and nothing else is counted as one.
@@ -80,12 +86,12 @@ pub fn Progress.record_round(edit self, answers: [Answer]) {
     if answers.any(it => confuses(it, pair)) { @is_unsettled(pair) }
   }
 
-  // Whatever was missed is shaky afterward, so long as the round didn't ask for it twice.
+  // Each amino acid that was asked is left in a standing that fits its last answer.
   claim every at in 0..answers.size {
     if every later in at + 1..answers.size {
       answers[later].question.acid != answers[at].question.acid
     } {
-      (@card(answers[at].question.acid).standing() == :shaky) == (answers[at].outcome() != :right)
+      fits(@card(answers[at].question.acid).standing(), answers[at])
     }
   }
 
@@ -123,7 +129,7 @@ pub fn pair_asked(answers: [Answer]) -> Pair? {
 }
 
 fn Progress.record_answer(edit self, answer: Answer) {
-  claim (@card(answer.question.acid).standing() == :shaky) == (answer.outcome() != :right)
+  claim fits(@card(answer.question.acid).standing(), answer)
   claim every other: Acid {
     other == answer.question.acid or @card(other) == old @card(other)
   }
@@ -147,9 +153,6 @@ fn Progress.record_mix_up(edit self, pair: Pair) {
 }
 
 fn Card.after(self, is_right: Bool, had_help: Bool, turn: Size) -> Card {
-  // Help never counts toward knowing an amino acid from memory.
-  claim if had_help { result.standing() != :known }
-
   Card {
     tries: @tries + 1,
     rights: @rights + if is_right { 1 } else { 0 },

@@ -25,6 +25,11 @@ const rest_when_shaky = 3
 
 // It's none for an amino acid that's never been asked, and for a pair that isn't confused.
 pub fn due_turn(progress: Progress, topic: Topic) -> Int? {
+  claim if topic is :two(pair) { (result is not none) == progress.is_unsettled(pair) }
+  claim if topic is :one(acid) {
+    (result is none) == (progress.card(acid).standing() == :unseen)
+  }
+
   match topic {
     :two(pair) => try progress.mix_ups.get(pair)?.due
     :one(acid) => {
