@@ -24,7 +24,8 @@ var shows_help = false
 var listener = shortcuts.Listener()
 
 fn press(event: KeyEvent) {
-  if @screen is :gallery | :mix_ups { return }
+  has_board = @screen == :sandbox or (@screen == :drill and session.answers is none)
+  if not has_board { return }
   command = @listener.press(event, page_keys()) else return
   if @screen == :drill { session.run(command) } else { sandbox.run(command) }
 
