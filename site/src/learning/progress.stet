@@ -61,7 +61,9 @@ pub fn Progress.count(self, standing: Standing) -> Int {
 
 pub fn Progress.times_confused(self, pair: Pair) -> Int { @mix_ups.get(pair)?.times else 0 }
 
-pub fn Progress.is_unsettled(self, pair: Pair) -> Bool { @mix_ups.get(pair)?.due is not none }
+pub fn Progress.pair_due(self, pair: Pair) -> Size? { @mix_ups.get(pair)?.due }
+
+pub fn Progress.is_unsettled(self, pair: Pair) -> Bool { @pair_due(pair) is not none }
 
 // Whether one of the pair was asked for, and the other was built.
 spec fn confuses(answer: Answer, pair: Pair) -> Bool {
@@ -103,6 +105,13 @@ pub fn Progress.record_round(edit self, answers: [Answer]) {
     }
   }
 
+  // A pair that's waiting is never put off, except by a round that asks it.
+  claim every pair: Pair {
+    if old @pair_due(pair) is some(due) and pair_asked(answers) != pair {
+      @pair_due(pair) is some(new_due) and new_due <= due
+    }
+  }
+
   if pair_asked(answers) is some(pair) and edit @mix_ups.get(pair) is some(mix_up) {
     is_told_apart = answers.all(it => it.outcome() == :right and not it.question.has_help())
     mix_up.due = if is_told_apart { none } else { @turn + turns_between_pairs }
@@ -115,6 +124,10 @@ pub fn Progress.record_round(edit self, answers: [Answer]) {
           == before.times_confused(pair) + answers[..at].count(it => confuses(it, pair))
         and @is_unsettled(pair)
           == (before.is_unsettled(pair) or answers[..at].any(it => confuses(it, pair)))
+    }
+
+    invariant every pair: Pair {
+      if before.pair_due(pair) is some(due) { @pair_due(pair) is some(new_due) and new_due <= due }
     }
 
     @record_answer(answer)
@@ -148,8 +161,11 @@ fn Progress.record_answer(edit self, answer: Answer) {
   if outcome is :mixed_up(other) { @record_mix_up(Pair(acid, other)) }
 }
 
+// A pair that's already waiting keeps its place, or confusing it often enough would keep it away.
 fn Progress.record_mix_up(edit self, pair: Pair) {
-  @mix_ups[pair] = MixUp { times: @times_confused(pair) + 1, due: @turn + turns_until_pair }
+  soon = @turn + turns_until_pair
+  due = min(@pair_due(pair) else soon, soon)
+  @mix_ups[pair] = MixUp { times: @times_confused(pair) + 1, due }
 }
 
 fn Card.after(self, is_right: Bool, had_help: Bool, turn: Size) -> Card {

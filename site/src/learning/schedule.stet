@@ -31,7 +31,7 @@ pub fn due_turn(progress: Progress, topic: Topic) -> Int? {
   }
 
   match topic {
-    :two(pair) => try progress.mix_ups.get(pair)?.due
+    :two(pair) => try progress.pair_due(pair)
     :one(acid) => {
       card = progress.card(acid)
       match card.standing() {

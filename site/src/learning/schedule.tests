@@ -57,3 +57,24 @@ test "a mixed drill asks by name and then by letter" {
   cues = [0, 1, 2].map(streak => cue_for(Card { streak }, :mixed))
   expect cues == [:name, :letter, :name]
 }
+
+test "a pair that keeps being confused comes back, however long the queue of reviews is" {
+  var progress = Progress {}
+  queue = [Acid.leucine, :serine, :valine, :lysine, :isoleucine, :proline, :tyrosine, :alanine]
+  for acid in queue {
+    progress.record_round([Answer { question: Question { acid }, built: none }])
+  }
+
+  // Leucine and isoleucine are always swapped, and nothing else is remembered at all.
+  var topics = List<Topic>()
+  for _ in 0..40 {
+    topics.push(play(edit progress, acid => match acid {
+      :leucine => :isoleucine
+      :isoleucine => :leucine
+      else => none
+    }))
+  }
+
+  // Six of the seven others fell due before it. It ties with alanine, and a pair wins a tie.
+  expect topics.find(:two(Pair(:leucine, :isoleucine))) == 7
+}
