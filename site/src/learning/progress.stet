@@ -77,6 +77,33 @@ spec fn fits(standing: Standing, answer: Answer) -> Bool {
     and not (standing == :known and answer.question.has_help())
 }
 
+pub spec fn is_from_memory(answer: Answer) -> Bool {
+  answer.outcome() == :right and not answer.question.has_help()
+}
+
+spec fn is_miss(answer: Answer) -> Bool { answer.outcome() != :right }
+
+spec fn answers_for(acid: Acid, answers: [Answer]) -> [Answer] {
+  answers.filter(answer => answer.question.acid == acid)
+}
+
+// Whether `now` is what a card should say after these answers for its amino acid, the newest last.
+spec fn follows(earlier: Card, answers: [Answer], now: Card) -> Bool {
+  last = answers.last() else return now == earlier
+  (was_from_memory, was_miss) = if answers.size == 1 {
+    (earlier.streak >= 1, earlier.misses >= 1)
+  } else {
+    (is_from_memory(answers[answers.size - 2]), is_miss(answers[answers.size - 2]))
+  }
+
+  now.tries == earlier.tries + answers.size
+    and now.rights == earlier.rights + answers.count(answer => not is_miss(answer))
+    and (now.streak >= 1) == is_from_memory(last)
+    and (now.streak >= 2) == (is_from_memory(last) and was_from_memory)
+    and (now.misses >= 1) == is_miss(last)
+    and (now.misses >= 2) == (is_miss(last) and was_miss)
+}
+
 // A round has one answer, or two if a pair was asked side by side.
 pub fn Progress.record_round(edit self, answers: [Answer]) {
   // Each mix-up is counted once, between the right two names, and nothing else is counted as one.
@@ -94,6 +121,23 @@ pub fn Progress.record_round(edit self, answers: [Answer]) {
       answers[later].question.acid != answers[at].question.acid
     } {
       fits(@card(answers[at].question.acid).standing(), answers[at])
+    }
+  }
+
+  // Each card takes in the answers for its own amino acid, and no others.
+  claim every acid: Acid {
+    follows(old @card(acid), answers_for(acid, answers), @card(acid))
+  }
+
+  // A pair that's built side by side, rightly and with no help, is settled.
+  claim if pair_asked(answers) is some(pair) and answers.all(it => is_from_memory(it)) {
+    not @is_unsettled(pair)
+  }
+
+  // Only a mix-up, or a round that asks a pair, changes when that pair is due.
+  claim every pair: Pair {
+    if pair_asked(answers) != pair and not answers.any(it => confuses(it, pair)) {
+      @pair_due(pair) == old @pair_due(pair)
     }
   }
 
@@ -130,6 +174,18 @@ pub fn Progress.record_round(edit self, answers: [Answer]) {
       if before.pair_due(pair) is some(due) { @pair_due(pair) is some(new_due) and new_due <= due }
     }
 
+    invariant every acid: Acid {
+      follows(before.card(acid), answers_for(acid, answers[..at]), @card(acid))
+    }
+
+    invariant every done in 0..at {
+      if every later in done + 1..at {
+        answers[later].question.acid != answers[done].question.acid
+      } {
+        fits(@card(answers[done].question.acid).standing(), answers[done])
+      }
+    }
+
     @record_answer(answer)
   }
 
@@ -137,12 +193,20 @@ pub fn Progress.record_round(edit self, answers: [Answer]) {
 }
 
 pub fn pair_asked(answers: [Answer]) -> Pair? {
+  claim every pair: Pair {
+    (result == pair)
+      == (answers.size == 2
+        and answers.any(it => it.question.acid == pair.first)
+        and answers.any(it => it.question.acid == pair.second))
+  }
+
   [a, b] = answers else return none
   if a.question.acid == b.question.acid { none } else { Pair(a.question.acid, b.question.acid) }
 }
 
 fn Progress.record_answer(edit self, answer: Answer) {
   claim fits(@card(answer.question.acid).standing(), answer)
+  claim follows(old @card(answer.question.acid), [answer], @card(answer.question.acid))
   claim every other: Acid {
     other == answer.question.acid or @card(other) == old @card(other)
   }
@@ -153,6 +217,10 @@ fn Progress.record_answer(edit self, answer: Answer) {
     } else {
       @mix_ups.get(pair) == (old @mix_ups).get(pair)
     }
+  }
+
+  claim every pair: Pair {
+    if old @pair_due(pair) is some(due) { @pair_due(pair) is some(new_due) and new_due <= due }
   }
 
   acid = answer.question.acid
@@ -181,4 +249,33 @@ fn Card.after(self, is_right: Bool, had_help: Bool, turn: Size) -> Card {
 // Those that are still confused come first, and then the most often confused.
 pub fn Progress.confused_pairs(self) -> List<Pair> {
   @mix_ups.keys().sorted_by(pair => (not @is_unsettled(pair), -@times_confused(pair)))
+}
+
+// Records any rounds at all, from a fresh start. The page doesn't call this. It's here for its
+// claims, which say what each standing means without looking at a card's counts.
+pub fn standing_after(rounds: [List<Answer>], acid: Acid) -> Standing {
+  spec given = answers_for(acid, rounds.flat_map(it => it))
+  claim (result == :known)
+    == (given.size >= 2
+      and is_from_memory(given[given.size - 1])
+      and is_from_memory(given[given.size - 2]))
+  claim (result == :shaky) == (given.last() is some(last) and is_miss(last))
+  claim (result == :unseen) == given.is_empty()
+
+  var progress = Progress {}
+  for at, round in rounds {
+    invariant follows(
+      Card {},
+      answers_for(acid, rounds[..at].flat_map(it => it)),
+      progress.card(acid),
+    )
+
+    spec earlier = rounds[..at].flat_map(it => it)
+    prove rounds[..at + 1].flat_map(it => it) == earlier + round
+    prove answers_for(acid, earlier + round)
+      == answers_for(acid, earlier) + answers_for(acid, round)
+    progress.record_round(round)
+  }
+
+  progress.card(acid).standing()
 }
