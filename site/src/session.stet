@@ -6,7 +6,7 @@ import ./learning/progress { Progress }
 import ./learning/round { Round }
 import ./learning/schedule { Asking, Topic, next_topic }
 
-live saved_progress = storage.slot("progress", Progress {})
+live saved_progress = storage.slot("progress", Progress())
 live saved_asking = storage.slot("asking", Asking.mixed)
 
 pub live progress = @saved_progress.value
@@ -55,6 +55,6 @@ pub fn ask_by(choice: Asking) {
 }
 
 pub fn start_over() {
-  @saved_progress.set(Progress {})
+  @saved_progress.set(Progress())
   next()
 }

@@ -45,13 +45,19 @@ pub fn Pair.new(a: Acid, b: Acid) -> Pair {
 // `due` is the turn at which the pair should come back. It's none once they've been told apart.
 pub data MixUp { times: Size, due: Size? }
 
-pub data Progress {
-  turn: Size = 0,
+// Other files can't write these fields, so recording a round is the only way that they change.
+pub type Progress {
+  pub readonly turn: Size = 0,
   cards: Map<Acid, Card> = Map(),
-  mix_ups: Map<Pair, MixUp> = Map(),
+  pub readonly mix_ups: Map<Pair, MixUp> = Map(),
 }
+  // Nothing is dated far ahead, where the drill would never reach it. A saved copy is tested too.
+  claim every _, card in @cards { card.asked_at <= @turn }
+  claim every _, mix_up in @mix_ups { (mix_up.due else 0) <= @turn + 6 }
 
 pub Progress is Json
+
+pub fn Progress.new() -> Progress { Progress {} }
 
 pub fn Progress.card(self, acid: Acid) -> Card { @cards.get(acid) else Card {} }
 
@@ -106,6 +112,9 @@ spec fn follows(earlier: Card, answers: [Answer], now: Card) -> Bool {
 
 // A round has one answer, or two if a pair was asked side by side.
 pub fn Progress.record_round(edit self, answers: [Answer]) {
+  claim @turn == old @turn + 1
+  claim every answer in answers { @card(answer.question.acid).asked_at == old @turn }
+
   // Each mix-up is counted once, between the right two names, and nothing else is counted as one.
   claim every pair: Pair {
     @times_confused(pair) == old @times_confused(pair) + answers.count(it => confuses(it, pair))
@@ -156,6 +165,21 @@ pub fn Progress.record_round(edit self, answers: [Answer]) {
     }
   }
 
+  // A confused pair is due after one other round, unless it was already due sooner.
+  claim every pair: Pair {
+    if answers.any(it => confuses(it, pair)) {
+      @pair_due(pair) is some(due) and due <= old @turn + 2
+    }
+  }
+
+  // A pair that's asked, or that's given a new turn, goes behind whatever is due now.
+  claim every pair: Pair {
+    if @pair_due(pair) is some(due)
+        and (pair_asked(answers) == pair or old @pair_due(pair) != due) {
+      due >= old @turn + 2
+    }
+  }
+
   if pair_asked(answers) is some(pair) and edit @mix_ups.get(pair) is some(mix_up) {
     is_told_apart = answers.all(it => it.outcome() == :right and not it.question.has_help())
     mix_up.due = if is_told_apart { none } else { @turn + turns_between_pairs }
@@ -170,8 +194,15 @@ pub fn Progress.record_round(edit self, answers: [Answer]) {
           == (before.is_unsettled(pair) or answers[..at].any(it => confuses(it, pair)))
     }
 
+    invariant @turn == before.turn
+    invariant every done in answers[..at] { @card(done.question.acid).asked_at == @turn }
     invariant every pair: Pair {
-      if before.pair_due(pair) is some(due) { @pair_due(pair) is some(new_due) and new_due <= due }
+      @pair_due(pair)
+        == if answers[..at].any(it => confuses(it, pair)) {
+          before.due_once_confused(pair)
+        } else {
+          before.pair_due(pair)
+        }
     }
 
     invariant every acid: Acid {
@@ -219,21 +250,20 @@ fn Progress.record_answer(edit self, answer: Answer) {
     }
   }
 
-  claim every pair: Pair {
-    if old @pair_due(pair) is some(due) { @pair_due(pair) is some(new_due) and new_due <= due }
-  }
-
   acid = answer.question.acid
   outcome = answer.outcome()
   @cards[acid] = @card(acid).after(outcome == :right, answer.question.has_help(), @turn)
   if outcome is :mixed_up(other) { @record_mix_up(Pair(acid, other)) }
 }
 
-// A pair that's already waiting keeps its place, or confusing it often enough would keep it away.
 fn Progress.record_mix_up(edit self, pair: Pair) {
+  @mix_ups[pair] = MixUp { times: @times_confused(pair) + 1, due: @due_once_confused(pair) }
+}
+
+// A pair that's already waiting keeps its place, or confusing it often enough would keep it away.
+fn Progress.due_once_confused(self, pair: Pair) -> Size {
   soon = @turn + turns_until_pair
-  due = min(@pair_due(pair) else soon, soon)
-  @mix_ups[pair] = MixUp { times: @times_confused(pair) + 1, due }
+  min(@pair_due(pair) else soon, soon)
 }
 
 fn Card.after(self, is_right: Bool, had_help: Bool, turn: Size) -> Card {
@@ -262,7 +292,7 @@ pub fn standing_after(rounds: [List<Answer>], acid: Acid) -> Standing {
   claim (result == :shaky) == (given.last() is some(last) and is_miss(last))
   claim (result == :unseen) == given.is_empty()
 
-  var progress = Progress {}
+  var progress = Progress()
   for at, round in rounds {
     invariant follows(
       Card {},

@@ -52,9 +52,21 @@ test "a pair is settled by building both side by side with no help, until it's c
 test "pairs are listed with the unsettled ones first, and then the most often confused" {
   (once, twice, settled) =
     (Pair(:serine, :alanine), Pair(:valine, :leucine), Pair(:lysine, :arginine))
-  var progress = Progress {}
+  var progress = Progress { turn: 5 }
   progress.mix_ups[settled] = MixUp { times: 5, due: none }
   progress.mix_ups[once] = MixUp { times: 1, due: 3 }
   progress.mix_ups[twice] = MixUp { times: 2, due: 9 }
   expect progress.confused_pairs() == [twice, once, settled]
+}
+
+fn can_be_read(asked_at: Int, due: Int) -> Bool {
+  template = `{"turn":3,"cards":[["serine",{"tries":1,"misses":1,"asked_at":ASKED}]],`
+    + `"mix_ups":[[{"first":"serine","second":"alanine"},{"times":1,"due":DUE}]]}`
+  saved = template.replace("ASKED", "{asked_at}").replace("DUE", "{due}")
+  json.try_decode<Progress>(saved) is not none
+}
+
+test "saved progress is refused if it's dated too far ahead for the drill to reach" {
+  expect can_be_read(3, 9)
+  expect not can_be_read(4, 9) and not can_be_read(3, 10)
 }

@@ -1,11 +1,14 @@
 import ../chemistry/acids { Acid }
 import ../chemistry/comparison { compare }
 import ../chemistry/identity { is_exactly }
-import ./progress { Card, Pair }
+import ./progress { Pair }
 
 fn shaky_round(acid: Acid, misses: Size) -> Round {
-  var progress = Progress {}
-  progress.cards[acid] = Card { tries: misses, misses }
+  var progress = Progress()
+  for _ in 0..misses {
+    progress.record_round([Answer { question: Question { acid }, built: none }])
+  }
+
   Round(progress, :one(acid), :names)
 }
 
@@ -30,7 +33,7 @@ test "a head start that's untouched, or put back as it was, can't be handed in" 
 }
 
 test "a pair is handed in once both boards have an answer" {
-  var round = Round(Progress {}, :two(Pair(:glycine, :alanine)), :names)
+  var round = Round(Progress(), :two(Pair(:glycine, :alanine)), :names)
   round.run(:add(:carbon))
   expect round.hand_in() is none and round.active == 1 and not round.is_nudging
   expect round.hand_in() is none and round.is_nudging
@@ -39,7 +42,7 @@ test "a pair is handed in once both boards have an answer" {
 }
 
 test "building on a board that was left bare takes that answer back" {
-  var round = Round(Progress {}, :one(:glycine), :names)
+  var round = Round(Progress(), :one(:glycine), :names)
   round.leave_bare()
   for command in [Command.add(:carbon), :undo] { round.run(command) }
   expect round.hand_in() is none

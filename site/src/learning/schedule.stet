@@ -30,6 +30,21 @@ pub fn due_turn(progress: Progress, topic: Topic) -> Int? {
     (result is none) == (progress.card(acid).standing() == :unseen)
   }
 
+  // Nothing is ever far off, and the better an amino acid is known, the longer it rests.
+  claim if result is some(due) {
+    match topic {
+      :two(pair) => due == progress.pair_due(pair) and due <= progress.turn + 6
+      :one(acid) => {
+        rest = due - progress.card(acid).asked_at
+        due <= progress.turn + 60 and match progress.card(acid).standing() {
+          :shaky => rest == 3
+          :learning => 4 <= rest <= 10
+          else => 25 <= rest <= 60
+        }
+      }
+    }
+  }
+
   match topic {
     :two(pair) => try progress.pair_due(pair)
     :one(acid) => {
@@ -43,6 +58,12 @@ pub fn due_turn(progress: Progress, topic: Topic) -> Int? {
   }
 }
 
+spec fn is_due(progress: Progress, topic: Topic) -> Bool {
+  due_turn(progress, topic) is some(due) and due <= progress.turn
+}
+
+spec fn is_new(progress: Progress, acid: Acid) -> Bool { progress.card(acid).standing() == :unseen }
+
 // Reviews come before anything new, so a learner who's struggling isn't given more to hold.
 pub fn next_topic(progress: Progress) -> Topic {
   // Whatever is due is never passed over for something that has waited less.
@@ -53,6 +74,19 @@ pub fn next_topic(progress: Progress) -> Topic {
   }
 
   claim if result is :two(pair) { progress.is_unsettled(pair) }
+
+  // With nothing due, it's the first that's never been asked, or else the one asked longest ago.
+  claim if every topic: Topic { not is_due(progress, topic) } {
+    result is :one(chosen)
+      and if any acid: Acid { is_new(progress, acid) } {
+        is_new(progress, chosen)
+          and every acid: Acid { Int(acid) >= Int(chosen) or not is_new(progress, acid) }
+      } else {
+        every acid: Acid {
+          progress.card(chosen).asked_at <= progress.card(acid).asked_at
+        }
+      }
+  }
 
   if earliest_due(progress) is some((topic, due)) and due <= progress.turn { return topic }
   unseen = Acid.all.first_where(acid => progress.card(acid).standing() == :unseen)
@@ -84,6 +118,12 @@ pub Asking is Json
 pub fn question_for(progress: Progress, acid: Acid, asking: Asking) -> Question {
   claim result.acid == acid
   claim result.has_help() == (progress.card(acid).standing() == :shaky)
+
+  // The help is half of its atoms, or three quarters after another miss, rounded down.
+  claim if result.head_start is some(given) {
+    atoms = acid.usual_drawing().side_size()
+    given == if progress.card(acid).misses >= 2 { atoms * 3 / 4 } else { atoms / 2 }
+  }
 
   card = progress.card(acid)
   size = acid.usual_drawing().side_size()

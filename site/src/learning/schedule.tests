@@ -13,14 +13,14 @@ fn play(edit progress: Progress, recall: fn(Acid) -> Acid?) -> Topic {
 }
 
 test "a learner who's always right knows all twenty within 60 rounds, and never gets a repeat" {
-  var progress = Progress {}, topics = List<Topic>()
+  var progress = Progress(), topics = List<Topic>()
   for _ in 0..60 { topics.push(play(edit progress, acid => acid)) }
   expect progress.count(:known) == 20
   expect every at in 1..60 { topics[at] != topics[at - 1] }
 }
 
 test "a confused pair returns after one other round, and again until it's told apart unaided" {
-  var progress = Progress {}
+  var progress = Progress()
   _ = play(edit progress, _ => :cysteine)
 
   pair = Pair(:serine, :cysteine)
@@ -33,7 +33,7 @@ test "a confused pair returns after one other round, and again until it's told a
 }
 
 test "a missed amino acid returns after two other rounds, with more help each time" {
-  var progress = Progress {}, head_starts = List<(Int, Int?)>()
+  var progress = Progress(), head_starts = List<(Int, Int?)>()
   for turn in 0..7 {
     question = question_for(progress, :serine, :mixed)
     if play(edit progress, acid => if acid == :serine { none } else { acid }) == :one(:serine) {
@@ -46,7 +46,7 @@ test "a missed amino acid returns after two other rounds, with more help each ti
 }
 
 test "whatever went wrong before, right answers clear it all" (mistakes: List<Acid?>) {
-  var progress = Progress {}
+  var progress = Progress()
   for mistake in mistakes.first_items(20) { _ = play(edit progress, _ => mistake) }
   for _ in 0..200 { _ = play(edit progress, acid => acid) }
   expect progress.count(:known) == 20
@@ -59,7 +59,7 @@ test "a mixed drill asks by name and then by letter" {
 }
 
 test "a pair that keeps being confused comes back, however long the queue of reviews is" {
-  var progress = Progress {}
+  var progress = Progress()
   queue = [Acid.leucine, :serine, :valine, :lysine, :isoleucine, :proline, :tyrosine, :alanine]
   for acid in queue {
     progress.record_round([Answer { question: Question { acid }, built: none }])
@@ -77,4 +77,17 @@ test "a pair that keeps being confused comes back, however long the queue of rev
 
   // Six of the seven others fell due before it. It ties with alanine, and a pair wins a tie.
   expect topics.find(:two(Pair(:leucine, :isoleucine))) == 7
+}
+
+test "each right answer from memory lengthens the rest, and a miss starts it over" {
+  var progress = Progress(), rests = List<Int>()
+  for is_right in [true, true, true, true, false, true, true] {
+    question = question_for(progress, :serine, :names)
+    built = if is_right { some(Acid.serine.usual_drawing()) } else { none }
+    asked_at = progress.turn
+    progress.record_round([Answer { question, built }])
+    rests.push((due_turn(progress, :one(:serine)) else panic("it was asked")) - asked_at)
+  }
+
+  expect rests == [10, 25, 60, 60, 3, 4, 10]
 }
