@@ -1,7 +1,8 @@
 // Chooses what to ask next, and how much help to give.
 import json { Json }
 import ../chemistry/acids { Acid }
-import ./answer { Cue, Question }
+import ../chemistry/structure { Structure }
+import ./answer { Answer, Cue, Question }
 import ./progress { Card, Pair, Progress }
 
 pub type Topic = one(Acid) | two(Pair)
@@ -148,4 +149,60 @@ fn atoms_to_give(size: Int, misses: Int) -> Int {
   claim if 0 <= size < 2 { result == 0 }
 
   if misses == 1 { size / 2 } else { size * 3 / 4 }
+}
+
+// Whether a round on `topic` brings `awaited` back. An amino acid comes back in a pair too.
+fn brings_back(topic: Topic, awaited: Topic) -> Bool {
+  topic == awaited or (awaited is :one(acid) and topic.acids().has(acid))
+}
+
+// Plays the drill until something that's due comes back, and returns what was asked before it. Each
+// of `builds` is whatever the learner puts on a round's boards. The page doesn't call this. It's
+// here for its claims: nothing is asked twice during the wait, so no learner can make it go on for
+// ever.
+pub fn asked_before(
+  awaited: Topic,
+  start: Progress,
+  builds: [(Structure?, Structure?)],
+) -> List<Topic> {
+  require due_turn(start, awaited) is some(turn) and turn <= start.turn
+  claim result.all_distinct(topic => topic)
+  claim result.size < 210  // There are 20 amino acids, and 190 pairs.
+
+  var progress = start, asked = List<Topic>()
+  for (left, right) in builds {
+    invariant progress.turn >= start.turn
+    invariant due_turn(progress, awaited) is some(due) and due <= start.turn
+    invariant every topic in asked { (due_turn(progress, topic) else start.turn + 1) > start.turn }
+    invariant asked.all_distinct(topic => topic) and not asked.has(awaited)
+
+    topic = next_topic(progress)
+    if brings_back(topic, awaited) { break }
+    answers = match topic {
+      :one(acid) => [answer_to(progress, acid, left)].list()
+      :two(pair) =>
+        [answer_to(progress, pair.first, left), answer_to(progress, pair.second, right)].list()
+    }
+
+    progress.record_round(answers)
+    asked.push(topic)
+  }
+
+  proof pigeonhole_in_range(asked + [awaited], topic => topic_number(topic), 0, 210)
+  asked
+}
+
+fn answer_to(progress: Progress, acid: Acid, built: Structure?) -> Answer {
+  Answer { question: question_for(progress, acid, :mixed), built }
+}
+
+// Gives each topic its own number below 210.
+spec fn topic_number(topic: Topic) -> Int {
+  (low, high) = match topic {
+    :one(acid) => (Int(acid), Int(acid))
+    :two(pair) => (Int(pair.first), Int(pair.second))
+  }
+
+  // This folds the triangle of pairs into a rectangle of 10 by 21.
+  if high >= 10 { (high - 10) * 21 + low } else { (9 - high) * 21 + 20 - low }
 }

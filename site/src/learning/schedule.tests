@@ -91,3 +91,15 @@ test "each right answer from memory lengthens the rest, and a miss starts it ove
 
   expect rests == [10, 25, 60, 60, 3, 4, 10]
 }
+
+test "a pair's wait is just the reviews that fell due before it" {
+  var progress = Progress()
+  for acid in [Acid.valine, :lysine, :proline] {
+    progress.record_round([answer_to(progress, acid, none)])
+  }
+
+  progress.record_round([answer_to(progress, :serine, Acid.cysteine.usual_drawing())])
+  progress.record_round([answer_to(progress, :glycine, none)])
+  expect asked_before(:two(Pair(:serine, :cysteine)), progress, List.filled(9, (none, none)))
+    == [:one(:valine), :one(:lysine)]
+}
