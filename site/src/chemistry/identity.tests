@@ -1,18 +1,25 @@
 import random
 import ./notation { parse }
-import ./structure { Bond, backbone_size, double, single }
+import ./structure { alpha_carbon, backbone_size, double, single, unbonded }
 
 // The same molecule, with its atoms and bonds listed in another order.
 fn shuffled(structure: Structure, seed: Int) -> Structure {
   var rng = random.new(seed), places = List.filled_by(structure.atoms.size, atom => atom)
   rng.shuffle(edit places[backbone_size..])
 
-  var atoms = copy structure.atoms
-  for atom, element in structure.atoms { atoms[places[atom]] = element }
-  var bonds =
-    structure.bonds.map(bond => Bond { ..bond, from: places[bond.to], to: places[bond.from] })
+  var result = Structure.bare()
+  for place in backbone_size..places.size {
+    atom = places.find(place) else panic("each place is taken")
+    result.set_order(alpha_carbon, result.grow(alpha_carbon, structure.atoms[atom]), unbonded)
+  }
+
+  var bonds = copy structure.bonds
   rng.shuffle(edit bonds)
-  Structure { atoms, bonds }
+  for bond in bonds {
+    result.set_order(places[bond.to], places[bond.from], bond.order)
+  }
+
+  result
 }
 
 test "a drawing is its own amino acid and no other, in any order of atoms" (seed: Int) {
@@ -28,8 +35,8 @@ test "a drawing is its own amino acid and no other, in any order of atoms" (seed
 fn accepted_bond_choices(acid: Acid) -> Int {
   var drawing = acid.usual_drawing(), accepted = 0
   for choice in 0..(1 << drawing.bonds.size) {
-    for at in 0..drawing.bonds.size {
-      drawing.bonds[at].order = if (choice >> at) & 1 == 1 { double } else { single }
+    for at, bond in acid.usual_drawing().bonds {
+      drawing.set_order(bond.from, bond.to, if (choice >> at) & 1 == 1 { double } else { single })
     }
 
     if is_exactly(drawing, acid) { accepted += 1 }
