@@ -1,5 +1,5 @@
 // Finds the one small mistake that keeps a structure from being a real side chain.
-import ./matching { are_same, are_same_molecule, find_pairing }
+import ./matching { are_same, are_same_molecule, find_pairing, is_pairing }
 import ./structure { Bond, Element, Structure, backbone_size, double, unbonded }
 
 // An `atom` is one of the learner's, and a `real_atom` is one of the real side chain's.
@@ -21,6 +21,14 @@ pub fn find_slip(built: Structure, real: Structure) -> Slip? {
   claim if is_one_atom_off(built, real) { result is not none }
   claim if result is some(slip) and not slip.is_in_bonds() { is_one_atom_off(built, real) }
 
+  // It's blamed on the bonds just if they alone can explain it, and the part that's named is at
+  // fault.
+  claim (result is some(slip) and slip.is_in_bonds()) == is_off_in_bonds(built, real)
+  claim if result is some(slip) { explains(slip, built, real) }
+
+  // Nobody who has a wrong atom, or one too many or too few, is sent to look at their bonds.
+  claim if result is some(slip) and slip.is_in_bonds() { is_permutation(built.atoms, real.atoms) }
+
   if are_same(built.skeleton(), real.skeleton()) { return :double_bonds }
   if spare_bond(built, real) is some(bond) { return :extra_bond(bond) }
   if spare_bond(real, built) is some(bond) { return :missing_bond(bond) }
@@ -29,6 +37,31 @@ pub fn find_slip(built: Structure, real: Structure) -> Slip? {
   if spare_atom(real, built) is some(atom) { return :missing_atom(atom) }
   if moved_atom(built, real) is some((atom, partner)) { return :misplaced_atom(atom, partner) }
   none
+}
+
+// Whether putting this slip right would make the two the same molecule.
+pub spec fn explains(slip: Slip, built: Structure, real: Structure) -> Bool {
+  match slip {
+    :double_bonds => are_same_molecule(built.skeleton(), real.skeleton())
+    :extra_bond(bond) => is_spare_bond(built, bond, real)
+    :missing_bond(bond) => is_spare_bond(real, bond, built)
+    :wrong_element(atom, real_atom) => is_changed_atom(built, atom, real, real_atom)
+    :extra_atom(atom) => is_spare_atom(built, atom, real)
+    :missing_atom(atom) => is_spare_atom(real, atom, built)
+    :misplaced_atom(atom, real_atom) => is_moved_atom(built, atom, real, real_atom)
+  }
+}
+
+// The two differ only in which bonds are double, or by one bond that only one of them has.
+pub spec fn is_off_in_bonds(a: Structure, b: Structure) -> Bool {
+  are_same_molecule(a.skeleton(), b.skeleton())
+    or (any bond in a.bonds { is_spare_bond(a, bond, b) })
+    or (any bond in b.bonds { is_spare_bond(b, bond, a) })
+}
+
+spec fn is_spare_bond(larger: Structure, bond: Bond, smaller: Structure) -> Bool {
+  larger.bonds.has(bond)
+    and are_same_molecule(larger.with_order(bond.from, bond.to, unbonded), smaller)
 }
 
 pub spec fn is_one_atom_off(a: Structure, b: Structure) -> Bool {
@@ -41,23 +74,62 @@ spec fn has_changed_atom(a: Structure, b: Structure) -> Bool {
   }
 }
 
-spec fn has_spare_atom(larger: Structure, smaller: Structure) -> Bool {
-  any atom in backbone_size..larger.atoms.size {
-    any bridge in unbonded..=double { are_same_molecule(larger.without(atom, bridge), smaller) }
+spec fn is_changed_atom(a: Structure, atom: Int, b: Structure, partner: Int) -> Bool {
+  backbone_size <= atom < a.atoms.size and b.has_atom(partner) and any partners: List<Int> {
+    is_pairing(a.with_element(atom, b.atoms[partner]), b, partners) and partners[atom] == partner
   }
+}
+
+spec fn has_spare_atom(larger: Structure, smaller: Structure) -> Bool {
+  any atom in backbone_size..larger.atoms.size { is_spare_atom(larger, atom, smaller) }
+}
+
+spec fn is_spare_atom(larger: Structure, atom: Int, smaller: Structure) -> Bool {
+  backbone_size <= atom < larger.atoms.size
+    and any bridge in unbonded..=double { are_same_molecule(larger.without(atom, bridge), smaller) }
 }
 
 spec fn has_moved_atom(a: Structure, b: Structure) -> Bool {
   any from in backbone_size..a.atoms.size {
-    any to in backbone_size..b.atoms.size {
-      is_tip(a, from) and is_tip(b, to) and are_same_molecule(a.without(from), b.without(to))
-    }
+    any to in backbone_size..b.atoms.size { is_moved_atom(a, from, b, to) }
   }
 }
 
-fn is_tip(structure: Structure, atom: Int) -> Bool { structure.neighbors(atom).size == 1 }
+spec fn is_moved_atom(a: Structure, from: Int, b: Structure, to: Int) -> Bool {
+  backbone_size <= from < a.atoms.size
+    and backbone_size <= to < b.atoms.size
+    and is_tip(a, from)
+    and is_tip(b, to)
+    and are_same_molecule(a.without(from), b.without(to))
+}
+
+fn is_tip(structure: Structure, atom: Int) -> Bool {
+  claim result == any parent: Int { hangs_from(structure, atom, parent) }
+
+  neighbors = structure.neighbors(atom)
+  prove if neighbors.size == 1 { hangs_from(structure, atom, neighbors[0]) }
+  prove if neighbors.size > 1 {
+    neighbors[0] != neighbors[1]
+      and structure.order(atom, neighbors[0]) != unbonded
+      and structure.order(atom, neighbors[1]) != unbonded
+  }
+
+  prove every parent: Int {
+    if hangs_from(structure, atom, parent) { neighbors.has(parent) }
+  }
+
+  neighbors.size == 1
+}
+
+spec fn hangs_from(structure: Structure, atom: Int, parent: Int) -> Bool {
+  structure.order(atom, parent) != unbonded
+    and every other: Int { other == parent or structure.order(atom, other) == unbonded }
+}
 
 fn spare_bond(larger: Structure, smaller: Structure) -> Bond? {
+  claim (result is not none) == any bond in larger.bonds { is_spare_bond(larger, bond, smaller) }
+  claim if result is some(bond) { is_spare_bond(larger, bond, smaller) }
+
   larger.bonds.first_where(
     bond => are_same(larger.with_order(bond.from, bond.to, unbonded), smaller)
   )
@@ -66,6 +138,7 @@ fn spare_bond(larger: Structure, smaller: Structure) -> Bond? {
 // Returns the atom in each whose element differs.
 fn changed_atom(a: Structure, b: Structure) -> (Int, Int)? {
   claim (result is not none) == has_changed_atom(a, b)
+  claim if result is some((atom, partner)) { is_changed_atom(a, atom, b, partner) }
 
   for atom in backbone_size..a.atoms.size {
     for element in Element.all {
@@ -80,6 +153,7 @@ fn changed_atom(a: Structure, b: Structure) -> (Int, Int)? {
 
 fn spare_atom(larger: Structure, smaller: Structure) -> Int? {
   claim (result is not none) == has_spare_atom(larger, smaller)
+  claim if result is some(atom) { is_spare_atom(larger, atom, smaller) }
 
   // In a plain chain any link could be the spare one, and the last is the easiest to see as such.
   for atom in reverse backbone_size..larger.atoms.size {
@@ -94,6 +168,7 @@ fn spare_atom(larger: Structure, smaller: Structure) -> Int? {
 // Returns an atom at a tip of each, without which the two would be the same.
 fn moved_atom(a: Structure, b: Structure) -> (Int, Int)? {
   claim (result is not none) == has_moved_atom(a, b)
+  claim if result is some((from, to)) { is_moved_atom(a, from, b, to) }
 
   for from in backbone_size..a.atoms.size {
     for to in backbone_size..b.atoms.size {

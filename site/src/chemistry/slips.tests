@@ -47,3 +47,52 @@ test "any atom that's added to a real side chain is noticed" (acid: Acid, elemen
     expect find_slip(real, built) is some(:missing_atom(_))
   }
 }
+
+test "a structure with a wrong or extra atom isn't blamed on its bonds" {
+  // Each of these has a ring that's wrongly open or closed, or a lost double bond, as well.
+  expect slip("CCN", :proline) is none and slip("CCCC", :proline) is none
+  expect slip("C1CO1", :valine) is none
+  expect slip("CC(N)O", :aspartate) == :misplaced_atom(4, 4)
+}
+
+// The rest make each mistake that README.md calls one atom off, everywhere that it can be made.
+fn every_drawing() -> List<Structure> { Acid.all.flat_map(acid => acid.drawings()) }
+
+test "an atom of any other element is noticed, wherever it is" {
+  for real in every_drawing() {
+    for atom in backbone_size..real.atoms.size {
+      for element in Element.all.filter(it => it != real.atoms[atom]) {
+        expect find_slip(real.with_element(atom, element), real) is some(:wrong_element(_, _))
+      }
+    }
+  }
+}
+
+test "an atom in the middle of any bond is noticed, in a chain or in a ring" {
+  for real in every_drawing() {
+    for bond in real.bonds {
+      for element in Element.all {
+        var built = real.with_order(bond.from, bond.to, unbonded)
+        link = built.grow(bond.from, element)
+        built.set_order(link, bond.to, bond.order)
+        expect find_slip(built, real) is some(:extra_atom(_))
+        expect find_slip(real, built) is some(:missing_atom(_))
+      }
+    }
+  }
+}
+
+test "a tip that's hung from any other atom is noticed" {
+  for real in every_drawing() {
+    for bond in real.bonds.filter(it => real.bonds.count(other => other.touches(it.to)) == 1) {
+      for parent in 0..real.atoms.size {
+        if bond.touches(parent) { continue }
+        built =
+          real.with_order(bond.from, bond.to, unbonded).with_order(parent, bond.to, bond.order)
+
+        // Isoleucine is still itself when its last carbon changes branches.
+        expect are_same(built, real) or find_slip(built, real) is some(:misplaced_atom(_, _))
+      }
+    }
+  }
+}
