@@ -1,12 +1,32 @@
 // Compares a structure with all twenty real ones.
 import ./acids { Acid }
 import ./identity { is_drawing_of }
-import ./matching { are_same }
+import ./matching { are_same, are_same_molecule }
 import ./overlap { Match, shared_atoms }
-import ./slips { Slip, find_slip, is_one_atom_off }
+import ./slips { Slip, explains, find_slip, is_off_in_bonds, is_one_atom_off }
 import ./structure { Structure }
 
 pub type Closeness = same | slip(Slip) | apart
+
+// The kinds of closeness, with the nearest first.
+pub type Tier = exact | bonds_off | atom_off | far
+
+pub fn Closeness.tier(self) -> Tier {
+  match self {
+    :same => :exact
+    :slip(slip) => if slip.is_in_bonds() { :bonds_off } else { :atom_off }
+    :apart => :far
+  }
+}
+
+// How near a structure really is to an amino acid, by whichever of its drawings is nearest.
+pub spec fn true_tier(built: Structure, acid: Acid) -> Tier {
+  opaque
+
+  if is_drawing_of(built, acid) { return :exact }
+  if any real in acid.drawings() { is_off_in_bonds(built, real) } { return :bonds_off }
+  if any real in acid.drawings() { is_one_atom_off(built, real) } { :atom_off } else { :far }
+}
 
 // `real` is whichever of the amino acid's drawings is nearest to what was built.
 pub data Comparison {
@@ -30,15 +50,7 @@ pub fn Comparison.percent_shared(self) -> Int {
 }
 
 // A smaller key is a nearer structure.
-fn Comparison.distance_key(self) -> (Int, Int) {
-  tier = match @closeness {
-    :same => 0
-    :slip(slip) => if slip.is_in_bonds() { 1 } else { 2 }
-    :apart => 3
-  }
-
-  (tier, -@percent_shared())
-}
+fn Comparison.distance_key(self) -> (Int, Int) { (Int(@closeness.tier()), -@percent_shared()) }
 
 pub fn compare(built: Structure, acid: Acid) -> Comparison {
   claim result.acid == acid
@@ -53,11 +65,40 @@ pub fn compare(built: Structure, acid: Acid) -> Comparison {
     not any real in acid.drawings() { is_one_atom_off(built, real) }
   }
 
+  // The bonds are blamed just if they alone can explain it, in the drawing that's shown beside it.
+  claim result.closeness.tier() == true_tier(built, acid)
+  claim acid.drawings().has(result.real)
+  claim if result.closeness is :slip(slip) { explains(slip, built, result.real) }
+  claim if result.closeness.tier() == :bonds_off { is_permutation(built.atoms, result.real.atoms) }
+
   comparisons = acid.drawings().map(drawing => compare_drawing(built, acid, drawing))
-  comparisons.min_by(it => it.distance_key()) else panic("every amino acid has a drawing")
+  prove every it in comparisons { it.closeness.tier() == drawing_tier(built, it.real) }
+  nearest = comparisons.min_by(it => it.distance_key()) else panic("every amino acid has a drawing")
+  proof nearest_drawing_decides(built, acid, nearest.real)
+  nearest
+}
+
+proof fn nearest_drawing_decides(built: Structure, acid: Acid, nearest: Structure) {
+  require acid.drawings().has(nearest)
+  require every real in acid.drawings() {
+    Int(drawing_tier(built, nearest)) <= Int(drawing_tier(built, real))
+  }
+
+  claim true_tier(built, acid) == drawing_tier(built, nearest)
+}
+
+spec fn drawing_tier(built: Structure, real: Structure) -> Tier {
+  opaque
+
+  if are_same_molecule(built, real) { return :exact }
+  if is_off_in_bonds(built, real) { return :bonds_off }
+  if is_one_atom_off(built, real) { :atom_off } else { :far }
 }
 
 fn compare_drawing(built: Structure, acid: Acid, real: Structure) -> Comparison {
+  claim result.real == real and result.closeness.tier() == drawing_tier(built, real)
+  claim if result.closeness is :slip(slip) { explains(slip, built, result.real) }
+
   closeness: Closeness = if are_same(built, real) {
     :same
   } else if find_slip(built, real) is some(slip) {
@@ -74,6 +115,22 @@ fn compare_drawing(built: Structure, acid: Acid, real: Structure) -> Comparison 
 pub fn compare_with_all(built: Structure) -> List<Comparison> {
   claim result.size == 20
   claim every acid: Acid { result.has(compare(built, acid)) }
+  claim every acid: Acid {
+    any it in result { it.acid == acid }
+  }
 
-  Acid.all.map(acid => compare(built, acid)).sorted_by(comparison => comparison.distance_key())
+  claim every it in result { it.closeness.tier() == true_tier(built, it.acid) }
+
+  // An exact match is first, then those whose bonds differ, and then those that are one atom off.
+  claim every later in 0..result.size {
+    every earlier in 0..later {
+      (a, b) = (result[earlier], result[later])
+      Int(a.closeness.tier()) < Int(b.closeness.tier())
+        or (a.closeness.tier() == b.closeness.tier() and a.percent_shared() >= b.percent_shared())
+    }
+  }
+
+  comparisons = Acid.all.map(acid => compare(built, acid))
+  prove every it in comparisons { it.closeness.tier() == true_tier(built, it.acid) }
+  comparisons.sorted_by(comparison => comparison.distance_key())
 }

@@ -58,3 +58,14 @@ test "large and tangled structures are compared too" {
     expect compare_with_all(parse(tangle))[0].closeness == :apart
   }
 }
+
+test "one whose bonds differ is ranked above those that are an atom off" {
+  ranked = compare_with_all(parse("CCC"))
+  expect (ranked[0].acid, ranked[0].closeness.tier()) == (:proline, :bonds_off)
+  expect ranked[1..]
+      .filter(it => it.closeness != :apart)
+      .map(it => "{it.acid.letter}")
+      .sorted()
+      .join("")
+    == "ILMTV"
+}

@@ -41,6 +41,8 @@ pub fn find_slip(built: Structure, real: Structure) -> Slip? {
 
 // Whether putting this slip right would make the two the same molecule.
 pub spec fn explains(slip: Slip, built: Structure, real: Structure) -> Bool {
+  opaque
+
   match slip {
     :double_bonds => are_same_molecule(built.skeleton(), real.skeleton())
     :extra_bond(bond) => is_spare_bond(built, bond, real)
@@ -54,6 +56,8 @@ pub spec fn explains(slip: Slip, built: Structure, real: Structure) -> Bool {
 
 // The two differ only in which bonds are double, or by one bond that only one of them has.
 pub spec fn is_off_in_bonds(a: Structure, b: Structure) -> Bool {
+  opaque
+
   are_same_molecule(a.skeleton(), b.skeleton())
     or (any bond in a.bonds { is_spare_bond(a, bond, b) })
     or (any bond in b.bonds { is_spare_bond(b, bond, a) })

@@ -1,6 +1,6 @@
 // What the learner is told about an answer.
 import ../chemistry/acids { Acid }
-import ../chemistry/comparison { compare, compare_with_all }
+import ../chemistry/comparison { Tier, compare, compare_with_all, true_tier }
 import ../chemistry/structure { Structure }
 import ./answer { Answer }
 import ./progress { Pair, Progress }
@@ -12,6 +12,13 @@ pub data Verdict { tone: Tone, headline: Text, consequence: Text }
 
 // The answer has already been recorded in `progress`.
 pub fn verdict(answer: Answer, progress: Progress) -> Verdict {
+  claim (result.tone == :right) == (answer.outcome() == :right)
+  claim (result.tone == :shown) == (answer.built is none)
+  claim (result.tone == :near)
+    == (answer.outcome() == :missed
+      and answer.built is some(built)
+      and true_tier(built, answer.question.acid) != :far)
+
   asked = answer.question.acid
   built = answer.built else return Verdict {
     tone: :shown,
@@ -55,24 +62,28 @@ pub fn pair_verdict(answers: [Answer], pair: Pair, progress: Progress) -> Verdic
 }
 
 // A slip from the right answer is the kindest reading, so that's tried before a slip from another.
+fn read_the_miss(built: Structure, asked: Acid) -> (Acid, Tier) {
+  claim result.1 == true_tier(built, result.0)
+  claim if true_tier(built, asked) != :far {
+    result.0 == asked
+  } else {
+    every acid: Acid { Int(result.1) <= Int(true_tier(built, acid)) }
+  }
+
+  to_asked = compare(built, asked)
+  nearest = if to_asked.closeness == :apart { compare_with_all(built)[0] } else { to_asked }
+  (nearest.acid, nearest.closeness.tier())
+}
+
 fn name_the_miss(built: Structure, asked: Acid) -> (Tone, Text) {
-  if compare(built, asked).closeness is :slip(slip) {
-    headline = if slip.is_in_bonds() {
-      "{asked.label}'s atoms, but not its bonds."
-    } else {
-      "One atom off {asked.name}."
-    }
-
-    return (:near, headline)
+  (nearest, tier) = read_the_miss(built, asked)
+  match (tier, nearest == asked) {
+    (:bonds_off, true) => (:near, "{asked.label}'s atoms, but not its bonds.")
+    (:atom_off, true) => (:near, "One atom off {asked.name}.")
+    (:bonds_off, false) => (:wrong, "Not {asked.name}, but nearly {nearest.name}.")
+    (:atom_off, false) => (:wrong, "Not {asked.name}, but one atom off {nearest.name}.")
+    else => (:wrong, "That isn't {asked.name}.")
   }
-
-  nearest = compare_with_all(built)[0]
-  :slip(slip) = nearest.closeness else return (:wrong, "That isn't {asked.name}.")
-  if slip.is_in_bonds() {
-    return (:wrong, "Not {asked.name}, but nearly {nearest.acid.name}.")
-  }
-
-  (:wrong, "Not {asked.name}, but one atom off {nearest.acid.name}.")
 }
 
 fn after_right(answer: Answer, progress: Progress) -> Text {
