@@ -3,7 +3,7 @@ import extra/undo
 import ../chemistry/structure { Element, Structure, alpha_carbon, backbone_size }
 import ../drawing/point { Point }
 import ../drawing/sketch { Sketch }
-import ./edits { Refusal }
+import ./edits { Refusal, is_within_limits }
 
 pub type Command =
   | add(Element)
@@ -21,7 +21,9 @@ pub type Command =
   | restart
 
 // Undo brings the selection back along with the atoms.
-data Work { sketch: Sketch, selected: Int }
+type Work { sketch: Sketch, selected: Int }
+  // No command can leave too many atoms on the board, or an atom with too many bonds.
+  claim is_within_limits(@sketch.structure)
 
 // While a ring is being closed, `ring_from` is the atom that's waiting for its partner.
 pub type Bench {
@@ -33,6 +35,9 @@ pub type Bench {
 }
 
 pub fn Bench.new(sketch: Sketch) -> Bench {
+  claim result.structure() == sketch.structure and result.starting_structure() == sketch.structure
+
+  edits.check(sketch.structure) catch _ { panic("a board starts with something that could exist") }
   last = sketch.points.size - 1
   start = Work { sketch, selected: if last < backbone_size { alpha_carbon } else { last } }
   Bench { start, work: start }
@@ -54,6 +59,13 @@ pub fn Bench.starting_structure(self) -> Structure { @start.sketch.structure }
 
 // A command that's refused changes nothing, and leaves its reason in `refusal`.
 pub fn Bench.run(edit self, command: Command) {
+  claim if @refusal is not none {
+    identical(@sketch(), old @sketch()) and identical(@history, old @history)
+  }
+
+  claim if command is :step(_) | :ring | :cancel { identical(@sketch(), old @sketch()) }
+  claim @starting_structure() == old @starting_structure()
+
   @refusal = none
   @try_to_run(command) catch refusal { @refusal = refusal }
 }

@@ -26,8 +26,28 @@ pub fn Refusal.message(self) -> Text {
   }
 }
 
+// The limits are written out again here, so that a slip in the code's own wouldn't go unnoticed.
+pub spec fn is_within_limits(structure: Structure) -> Bool {
+  structure.atoms.size <= 2 + 14 and every atom, element in structure.atoms {
+    structure.bonds.sum(bond => if bond.from == atom or bond.to == atom { bond.order } else { 0 })
+      <= most_bonds(atom, element)
+  }
+}
+
+spec fn most_bonds(atom: Int, element: Element) -> Int {
+  if atom == alpha_carbon { return 2 }
+  if atom == backbone_nitrogen { return 1 }
+  match element {
+    :carbon => 4
+    :nitrogen => 3
+    :oxygen | :sulfur => 2
+  }
+}
+
 // Fails unless the structure is one that could exist.
 pub fn check(structure: Structure) {
+  claim succeeds == is_within_limits(structure)
+
   if structure.side_size() > max_side_atoms { fail Refusal.too_large }
   for atom, element in structure.atoms {
     // Each backbone atom has two bonds along the protein, which the structure leaves out.
