@@ -17,6 +17,14 @@ pub var round = Round(@progress, next_topic(@progress), @asking)
 // Once a round has its answers it's over, so it can't be changed or recorded again.
 pub var answers: List<Answer>? = none
 
+// A report draws each board beside the verdict on its answer, so the two mustn't drift apart.
+tested claim if @answers is some(given) {
+  given.size == @round.attempts.size and every board, attempt in @round.attempts {
+    given[board].question.acid == attempt.question.acid
+      and (given[board].built is none or given[board].built == attempt.bench.structure())
+  }
+}
+
 pub fn start(topic: Topic) {
   @round = Round(@progress, topic, @asking)
   @answers = none

@@ -1,6 +1,6 @@
 // A round of the drill while it's being answered: one board, or two side by side.
 import ../building/bench { Bench, Command }
-import ../chemistry/matching { are_same }
+import ../chemistry/matching { are_same, are_same_molecule }
 import ../drawing/sketch { Sketch }
 import ./answer { Answer, Question }
 import ./progress { Progress }
@@ -12,6 +12,13 @@ pub data Attempt { question: Question, bench: Bench, is_left_bare: Bool = false 
 // A head start can happen to be another amino acid, and so is an empty board. Neither is an answer,
 // or a stray press of Check would record a mix-up that the learner never made.
 pub fn Attempt.is_answered(self) -> Bool {
+  claim result
+    == if @bench.structure().atoms.size == 2 {
+      @is_left_bare
+    } else {
+      not are_same_molecule(@bench.structure(), @bench.starting_structure())
+    }
+
   built = @bench.structure()
   if built.side_size() == 0 {
     @is_left_bare
@@ -26,8 +33,24 @@ pub type Round {
   pub readonly active: Int = 0,
   pub readonly is_nudging: Bool = false,
 }
+  claim 0 <= @active < @attempts.size
 
 pub fn Round.new(progress: Progress, topic: Topic, asking: Asking) -> Round {
+  claim match topic {
+    :one(acid) => result.attempts is [only] and only.question.acid == acid
+    :two(pair) => result.attempts is [left, right]
+      and (left.question.acid, right.question.acid) == (pair.first, pair.second)
+  }
+
+  // Each board has just the help that its question admits to, and can't be handed in untouched.
+  claim every attempt in result.attempts {
+    (question, given) = (attempt.question, attempt.bench.structure())
+    question.has_help() == (progress.card(question.acid).standing() == :shaky)
+      and given == question.acid.usual_drawing().first_atoms(question.head_start else 0)
+      and given == attempt.bench.starting_structure()
+      and not attempt.is_left_bare
+  }
+
   questions = topic.acids().map(acid => question_for(progress, acid, asking))
   Round {
     attempts: questions.map(question => Attempt {
@@ -48,13 +71,35 @@ pub fn Round.is_pair(self) -> Bool { @attempts.size == 2 }
 
 pub fn Round.bench(self) -> Bench { @attempts[@active].bench }
 
+// Whether a board still has the same question, and the same answer to it.
+spec fn is_unchanged(before: Attempt, now: Attempt) -> Bool {
+  now.question == before.question
+    and now.bench.structure() == before.bench.structure()
+    and now.bench.starting_structure() == before.bench.starting_structure()
+    and now.is_left_bare == before.is_left_bare
+}
+
+spec fn are_unchanged(before: [Attempt], now: [Attempt]) -> Bool {
+  now.size == before.size and every board in 0..now.size { is_unchanged(before[board], now[board]) }
+}
+
 pub fn Round.activate(edit self, board: Int) {
+  require 0 <= board < @attempts.size
+  claim @active == board and are_unchanged(old @attempts, @attempts)
+
   if board == @active { return }
   @attempts[@active].bench.run(:cancel)
   (@active, @is_nudging) = (board, false)
 }
 
 pub fn Round.run(edit self, command: Command) {
+  // Building changes no question, and no board but the active one.
+  claim @active == old @active
+    and @attempts.map(it => it.question) == (old @attempts).map(it => it.question)
+  claim every board, attempt in @attempts {
+    board == @active or identical(attempt, (old @attempts)[board])
+  }
+
   edit attempt = @attempts[@active]
   attempt.bench.run(command)
   if attempt.bench.structure().side_size() > 0 { attempt.is_left_bare = false }
@@ -64,6 +109,15 @@ pub fn Round.run(edit self, command: Command) {
 pub fn Round.leave_bare(edit self) { @attempts[@active].is_left_bare = true }
 
 pub fn Round.change_cues(edit self, progress: Progress, asking: Asking) {
+  // Only the cues change, so help that was given can't be forgotten.
+  claim @attempts.size == old @attempts.size and every board, attempt in @attempts {
+    before = (old @attempts)[board]
+    identical(attempt, Attempt {
+      ..before,
+      question: Question { ..before.question, cue: attempt.question.cue },
+    })
+  }
+
   for edit attempt in @attempts {
     attempt.question.cue = question_for(progress, attempt.question.acid, asking).cue
   }
@@ -72,6 +126,16 @@ pub fn Round.change_cues(edit self, progress: Progress, asking: Asking) {
 // Returns the answers if every board has one, and otherwise moves to a board that doesn't.
 pub fn Round.hand_in(edit self) -> List<Answer>? {
   claim (result is not none) == (old @attempts).all(attempt => attempt.is_answered())
+  claim are_unchanged(old @attempts, @attempts)
+  claim if result is none { not (old @attempts)[@active].is_answered() }
+
+  // Each answer is what's on one board, with that board's own question.
+  claim if result is some(answers) {
+    answers.size == old @attempts.size and every board, attempt in old @attempts {
+      answers[board].question == attempt.question
+        and answers[board].built == attempt.bench.structure()
+    }
+  }
 
   if not @attempts[@active].is_answered() {
     @is_nudging = true
@@ -88,5 +152,9 @@ pub fn Round.hand_in(edit self) -> List<Answer>? {
 
 // Whatever is on the boards is unfinished, so it isn't judged.
 pub fn Round.give_up(self) -> List<Answer> {
+  claim result.size == @attempts.size and every board, attempt in @attempts {
+    result[board].question == attempt.question and result[board].built is none
+  }
+
   @attempts.map(it => Answer { question: it.question, built: none })
 }

@@ -47,3 +47,26 @@ test "building on a board that was left bare takes that answer back" {
   for command in [Command.add(:carbon), :undo] { round.run(command) }
   expect round.hand_in() is none
 }
+
+test "each board of a pair is judged against its own question, whichever was built first" {
+  var progress = Progress(), round = Round(progress, :two(Pair(:serine, :valine)), :names)
+  round.activate(1)
+  for command in [Command.add(:carbon), :add(:oxygen)] { round.run(command) }
+  round.activate(0)
+  for command in [Command.add(:carbon), :add(:sulfur)] { round.run(command) }
+
+  answers = round.hand_in() else []
+  expect answers.map(it => (it.question.acid, it.outcome()))
+    == [(:serine, :mixed_up(:cysteine)), (:valine, :mixed_up(:serine))]
+  progress.record_round(answers)
+  expect progress.confused_pairs() == [Pair(:serine, :cysteine), Pair(:serine, :valine)]
+}
+
+test "no head start can be handed in untouched, and nor can an empty board" {
+  for acid in Acid.all {
+    for misses in 0..=3 {
+      var round = shaky_round(acid, misses)
+      expect round.hand_in() is none
+    }
+  }
+}
