@@ -70,3 +70,14 @@ test "saved progress is refused if it's dated too far ahead for the drill to rea
   expect can_be_read(3, 9)
   expect not can_be_read(4, 9) and not can_be_read(3, 10)
 }
+
+test "practicing a settled pair opens it again if either needs help or is missed" {
+  pair = Pair(:serine, :cysteine)
+  for first in [answer(:serine, "CN"), answer(:serine, "CO", head_start: 1)] {
+    var progress = Progress()
+    progress.record_round([answer(:serine, "CS")])
+    progress.record_round([answer(:serine, "CO"), answer(:cysteine, "CS")])
+    progress.record_round([first, answer(:cysteine, "CS")])
+    expect progress.pair_due(pair) == 8 and progress.times_confused(pair) == 1
+  }
+}
