@@ -120,17 +120,31 @@ pub fn compare_with_all(built: Structure) -> List<Comparison> {
   }
 
   claim every it in result { it.closeness.tier() == true_tier(built, it.acid) }
-
-  // An exact match is first, then those whose bonds differ, and then those that are one atom off.
-  claim every later in 0..result.size {
-    every earlier in 0..later {
-      (a, b) = (result[earlier], result[later])
-      Int(a.closeness.tier()) < Int(b.closeness.tier())
-        or (a.closeness.tier() == b.closeness.tier() and a.percent_shared() >= b.percent_shared())
-    }
-  }
+  claim is_ranked(result)
 
   comparisons = Acid.all.map(acid => compare(built, acid))
   prove every it in comparisons { it.closeness.tier() == true_tier(built, it.acid) }
+  prove every acid: Acid { comparisons[Int(acid)].acid == acid }
+  ranked(comparisons)
+}
+
+// An exact match is first, then those whose bonds differ, and then those that are one atom off.
+// Among those of one kind, the one that shares more is first.
+pub spec fn is_ranked(comparisons: [Comparison]) -> Bool {
+  every later in 0..comparisons.size {
+    every earlier in 0..later {
+      (a, b) = (comparisons[earlier], comparisons[later])
+      Int(a.closeness.tier()) <= Int(b.closeness.tier())
+        and (a.closeness.tier() != b.closeness.tier() or a.percent_shared() >= b.percent_shared())
+    }
+  }
+}
+
+fn ranked(comparisons: [Comparison]) -> List<Comparison> {
+  claim is_permutation(result, comparisons) and is_ranked(result)
+  claim every given in comparisons {
+    any it in result { it.acid == given.acid }
+  }
+
   comparisons.sorted_by(comparison => comparison.distance_key())
 }

@@ -36,27 +36,17 @@ proof fn paired_atoms_are_alike(a: Structure, b: Structure, partners: [Int]) {
   require is_pairing(a, b, partners)
   claim is_permutation(a.atoms, b.atoms)
 
+  // No two atoms share a partner, so each place in `b` is taken just once.
   spec places = range_list(0, b.atoms.size)
   pigeonhole_in_range(partners, place => place, 0, b.atoms.size)
   prove every place in partners + places {
     partners.count_of(place) == 1 and places.count_of(place) == 1
   } by {
     prove 0 <= place < b.atoms.size and places[place] == place and places.has(place)
-    counted_once(partners, place)
-    counted_once(places, place)
   }
 
   prove is_permutation(partners, places)
-  permutation_map(partners, places, place => b.atoms.get(place) else :carbon)
   prove partners.map(place => b.atoms.get(place) else :carbon) == a.atoms
-  prove places.map(place => b.atoms.get(place) else :carbon) == b.atoms
-}
-
-proof fn counted_once(places: [Int], place: Int) {
-  require places.all_distinct(it => it)
-  claim places.count_of(place) == if places.has(place) { 1 } else { 0 }
-
-  if places.size > 0 { counted_once(places[..places.size - 1], place) }
 }
 
 pub fn find_pairing(a: Structure, b: Structure) -> List<Int>? {

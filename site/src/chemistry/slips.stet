@@ -111,15 +111,10 @@ fn is_tip(structure: Structure, atom: Int) -> Bool {
   claim result == any parent: Int { hangs_from(structure, atom, parent) }
 
   neighbors = structure.neighbors(atom)
-  prove if neighbors.size == 1 { hangs_from(structure, atom, neighbors[0]) }
   prove if neighbors.size > 1 {
     neighbors[0] != neighbors[1]
       and structure.order(atom, neighbors[0]) != unbonded
       and structure.order(atom, neighbors[1]) != unbonded
-  }
-
-  prove every parent: Int {
-    if hangs_from(structure, atom, parent) { neighbors.has(parent) }
   }
 
   neighbors.size == 1

@@ -194,7 +194,6 @@ pub fn Progress.record_round(edit self, answers: [Answer]) {
           == (before.is_unsettled(pair) or answers[..at].any(it => confuses(it, pair)))
     }
 
-    invariant @turn == before.turn
     invariant every done in answers[..at] { @card(done.question.acid).asked_at == @turn }
     invariant every pair: Pair {
       @pair_due(pair)
@@ -207,14 +206,6 @@ pub fn Progress.record_round(edit self, answers: [Answer]) {
 
     invariant every acid: Acid {
       follows(before.card(acid), answers_for(acid, answers[..at]), @card(acid))
-    }
-
-    invariant every done in 0..at {
-      if every later in done + 1..at {
-        answers[later].question.acid != answers[done].question.acid
-      } {
-        fits(@card(answers[done].question.acid).standing(), answers[done])
-      }
     }
 
     @record_answer(answer)
@@ -300,10 +291,6 @@ pub fn standing_after(rounds: [List<Answer>], acid: Acid) -> Standing {
       progress.card(acid),
     )
 
-    spec earlier = rounds[..at].flat_map(it => it)
-    prove rounds[..at + 1].flat_map(it => it) == earlier + round
-    prove answers_for(acid, earlier + round)
-      == answers_for(acid, earlier) + answers_for(acid, round)
     progress.record_round(round)
   }
 
