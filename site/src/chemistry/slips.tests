@@ -38,6 +38,11 @@ test "two mistakes aren't a slip" {
   expect slip("CC1CCCCC1", :tyrosine) is none
 }
 
+test "a chain that's the wrong length, and has a double bond wrong too, isn't one atom off" {
+  expect slip("CC(CO)N", :asparagine) is none
+  expect slip("CC=CN", :lysine) is none
+}
+
 test "any atom that's added to a real side chain is noticed" (acid: Acid, element: Element) {
   real = acid.usual_drawing()
   for parent in 0..real.atoms.size {
