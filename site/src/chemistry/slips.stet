@@ -89,8 +89,14 @@ spec fn has_spare_atom(larger: Structure, smaller: Structure) -> Bool {
 }
 
 spec fn is_spare_atom(larger: Structure, atom: Int, smaller: Structure) -> Bool {
-  backbone_size <= atom < larger.atoms.size
-    and any bridge in unbonded..=double { are_same_molecule(larger.without(atom, bridge), smaller) }
+  backbone_size <= atom < larger.atoms.size and any bridge in unbonded..=double {
+    can_close_gap(larger, atom, bridge) and are_same_molecule(larger.without(atom, bridge), smaller)
+  }
+}
+
+// Taking an atom out can hand its double bond on to its neighbors, but can't make one from nothing.
+spec fn can_close_gap(structure: Structure, atom: Int, bridge: Int) -> Bool {
+  bridge < double or any other: Int { structure.order(atom, other) == double }
 }
 
 spec fn has_moved_atom(a: Structure, b: Structure) -> Bool {

@@ -101,3 +101,46 @@ test "a tip that's hung from any other atom is noticed" {
     }
   }
 }
+
+// A drawing with each atom left out in turn, and with a carbon put into each bond and on each atom.
+fn wrong_lengths(real: Structure) -> List<Structure> {
+  var mistakes = List<Structure>()
+  for atom in backbone_size..real.atoms.size {
+    mistakes.push(real.without(atom, bridge: 1))
+    var grown = copy real
+    _ = grown.grow(atom, :carbon)
+    mistakes.push(grown)
+  }
+
+  for bond in real.bonds {
+    var stretched = real.with_order(bond.from, bond.to, unbonded)
+    stretched.set_order(stretched.grow(bond.from, :carbon), bond.to, bond.order)
+    mistakes.push(stretched)
+  }
+
+  mistakes
+}
+
+fn double_bonds(structure: Structure, apart_from: Int? = none) -> Int {
+  structure.bonds.count(it => it.order == 2 and apart_from != it.from and apart_from != it.to)
+}
+
+// The atom can take its own double bonds away with it, but no others, and it can't leave a new one.
+fn expect_only_difference(larger: Structure, atom: Int, smaller: Structure) {
+  expect double_bonds(larger, apart_from: atom) <= double_bonds(smaller) <= double_bonds(larger)
+}
+
+test "an atom that's blamed accounts for any difference in the number of double bonds" {
+  for real in every_drawing() {
+    for mistake in wrong_lengths(real) {
+      for bond in mistake.bonds {
+        built = mistake.with_order(bond.from, bond.to, 3 - bond.order)
+        match find_slip(built, real) {
+          some(:extra_atom(atom)) => expect_only_difference(built, atom, real)
+          some(:missing_atom(atom)) => expect_only_difference(real, atom, built)
+          else => expect find_slip(built, real) is none
+        }
+      }
+    }
+  }
+}
