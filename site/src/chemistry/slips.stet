@@ -162,7 +162,9 @@ fn spare_atom(larger: Structure, smaller: Structure) -> Int? {
 
   // In a plain chain any link could be the spare one, and the last is the easiest to see as such.
   for atom in reverse backbone_size..larger.atoms.size {
+    has_double = larger.neighbors(atom).any(other => larger.order(atom, other) == double)
     for bridge in unbonded..=double {
+      if bridge == double and not has_double { continue }
       if are_same(larger.without(atom, bridge), smaller) { return atom }
     }
   }
