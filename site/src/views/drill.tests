@@ -195,6 +195,23 @@ test "the tools go to whichever board of a pair was last clicked" {
   expect tab.is_visible("Yes, both are right.")
 }
 
+// Both boards are empty, and glycine's is on the left and active.
+fn open_glycine_and_leucine(browser: Str = "tab") -> BrowserTab {
+  tab = open_tab("/", browser: browser)
+  for target in ["The twenty", "Practice Glycine"] { tab.click(target) }
+  type_keys(tab, "c c c left c enter")
+  for target in ["Mix-ups", "Practice Glycine and leucine"] { tab.click(target) }
+  tab
+}
+
+test "a double click on No side chain answers only one board of a pair" {
+  tab = open_glycine_and_leucine()
+  tab.double_click("No side chain")
+  expect tab.count(css(".bare")) == 1
+  type_keys(tab, "c c c left c enter")
+  expect tab.is_visible("Yes, both are right.")
+}
+
 // How a learner would type each side chain. These were written by hand, and not from the drawings.
 table keys_for(letter: Str) -> Str {
   "A"  => "c"
