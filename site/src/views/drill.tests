@@ -212,6 +212,22 @@ test "a double click on No side chain answers only one board of a pair" {
   expect tab.is_visible("Yes, both are right.")
 }
 
+test "a double click on a round's button saves just what a single click does" {
+  set_time_limit(120s)
+  button = each("Show me both", "No side chain", "Check")
+  (board, key) = (each("Glycine", "Leucine"), each("left", "c"))
+  (once, twice) = (open_glycine_and_leucine("once"), open_glycine_and_leucine("twice"))
+  for tab in [once, twice] { tab.press_in("Your side chain for {board}", key) }
+  if button == "No side chain" and key == "c" {
+    expect once.is_disabled(button)
+    return
+  }
+
+  once.click(button)
+  twice.double_click(button)
+  expect twice.stored(:local, "progress") == once.stored(:local, "progress")
+}
+
 // How a learner would type each side chain. These were written by hand, and not from the drawings.
 table keys_for(letter: Str) -> Str {
   "A"  => "c"
