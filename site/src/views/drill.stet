@@ -39,10 +39,11 @@ view Workbench(round: Round) {
       <button class="ghost" on.click={session.give_up()}>
         if round.is_pair() { "Show me both" } else { "Show me" }
       </button>
+      // In a pair the first click moves on to the other board, which a second isn't meant for.
       <button
         class="ghost"
         disabled={round.bench().structure().side_size() > 0}
-        on.click={session.leave_bare()}
+        on.click={if event.click_count > 1 { Window.focus("board") } else { session.leave_bare() }}
       >
         "No side chain"
       </button>
