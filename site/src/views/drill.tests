@@ -228,6 +228,21 @@ test "a double click on a round's button saves just what a single click does" {
   expect twice.stored(:local, "progress") == once.stored(:local, "progress")
 }
 
+fn tab_to(tab: BrowserTab, target: Str) {
+  for _ in 0..15 {
+    if not tab.is_focused(target) { tab.press("tab") }
+  }
+
+  expect tab.is_focused(target)
+}
+
+test "glycine on the left of a pair can be answered with the keys alone" {
+  tab = open_glycine_and_leucine()
+  tab_to(tab, "No side chain")
+  type_keys(tab, "enter c c c left c enter")
+  expect tab.is_visible("Yes, both are right.")
+}
+
 // How a learner would type each side chain. These were written by hand, and not from the drawings.
 table keys_for(letter: Str) -> Str {
   "A"  => "c"
