@@ -243,6 +243,25 @@ test "glycine on the left of a pair can be answered with the keys alone" {
   expect tab.is_visible("Yes, both are right.")
 }
 
+test "a button that's reached with Tab does just what a click on it does, on either board" {
+  board = each("Glycine", "Leucine")
+  button =
+    each("Add oxygen", "Double", "Ring", "Erase", "Undo", "Restart", "No side chain", "Check")
+  (mouse, keyboard) = (open_glycine_and_leucine("mouse"), open_glycine_and_leucine("keyboard"))
+  for tab in [mouse, keyboard] {
+    tab.press_in(
+      "Your side chain for {board}",
+      if button == "No side chain" { "left" } else { "c" },
+    )
+  }
+
+  mouse.click(button)
+  tab_to(keyboard, button)
+  keyboard.press("enter")
+  expect keyboard.screen() == mouse.screen()
+  expect keyboard.texts(css(".seat.active")) == mouse.texts(css(".seat.active"))
+}
+
 // How a learner would type each side chain. These were written by hand, and not from the drawings.
 table keys_for(letter: Str) -> Str {
   "A"  => "c"
