@@ -8,6 +8,8 @@
   -webkit-tap-highlight-color: transparent;
 }
 
+.board:focus-visible { border-radius: 1rem; outline: 2px dotted var(--primary-text); outline-offset: -0.4rem }
+
 .scene, .board :global(.ball), .board :global(.stick) { transition: transform 0.35s cubic-bezier(0.3, 1, 0.4, 1) }
 .board :global(.ball), .board :global(.stick) { cursor: pointer; outline: none }
 .board :global(.body) { animation: pop 0.25s cubic-bezier(0.3, 1.6, 0.5, 1) }

@@ -51,6 +51,10 @@ pub view Board(
   }
 
   fn press(event: KeyEvent) {
+    // Tab passes through a board on its way to the tools, so the focus alone doesn't choose one.
+    if event.key is "Tab" | "Shift" { return }
+    on.enter()
+
     if @listener.press(event, board_keys()) is some(command) { return on.command(command) }
     if event.key != "Enter" or event.repeat { return }
 
@@ -68,7 +72,6 @@ pub view Board(
     role="application"
     aria-label={label}
     tabindex="0"
-    on.focusin={on.enter()}
     on.keydown={press(event)}
     on.pointermove={follow(event)}
     on.pointerup={release(event)}

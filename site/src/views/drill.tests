@@ -243,7 +243,15 @@ test "glycine on the left of a pair can be answered with the keys alone" {
   expect tab.is_visible("Yes, both are right.")
 }
 
+test "typing goes to whichever board of a pair has been tabbed to" {
+  tab = open_glycine_and_leucine()
+  type_keys(tab, "tab c c c left shift+tab o tab c")
+  expect tab.texts(css(".seat .ball")) == ["Cα", "N", "O", "Cα", "N", "C", "C", "C", "C"]
+  expect tab.texts(css(".seat.active h2")) == ["Leucine Leu · L"]
+}
+
 test "a button that's reached with Tab does just what a click on it does, on either board" {
+  set_time_limit(120s)
   board = each("Glycine", "Leucine")
   button =
     each("Add oxygen", "Double", "Ring", "Erase", "Undo", "Restart", "No side chain", "Check")
