@@ -23,6 +23,18 @@ test "likely mistakes are drawn neatly too" {
   }
 }
 
+// A ball is 0.56 across.
+pub fn expect_no_atom_hidden(points: [Point]) {
+  for b in 0..points.size {
+    for a in 0..b { expect points[a].distance_to(points[b]) > 0.6 }
+  }
+}
+
+test "a ring that's closed to the wrong atom hides no atom behind another" {
+  expect_no_atom_hidden(lay_out(parse("C2C1=CC=C(C=C1)O2")))   // Tyrosine
+  expect_no_atom_hidden(lay_out(parse("CC1=C2NC=C1C=CC2=C")))  // Tryptophan
+}
+
 test "a side chain grows straight up from the alpha carbon" {
   expect lay_out(parse("C"))[2].distance_to(Point { x: 0.0, y: -1.0 }) < 0.001
 }
