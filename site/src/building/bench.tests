@@ -4,6 +4,7 @@ import ../chemistry/identity { identify }
 import ../chemistry/matching { are_same }
 import ../chemistry/notation { parse }
 import ../chemistry/structure { Bond }
+import ../drawing/layout { expect_no_atom_hidden }
 
 fn bench_with(notation: Str, commands: [Command]) -> Bench {
   var bench = Bench(Sketch.tidy(parse(notation)))
@@ -126,6 +127,7 @@ fn expect_drawable(bench: Bench) {
   expect 0 <= bench.selected() < sketch.points.size == sketch.structure.atoms.size
   expect 0 <= (bench.ring_from else 0) < sketch.points.size
   expect sketch.points.all(point => point.x.is_finite() and point.y.is_finite())
+  expect_no_atom_hidden(sketch.points)
 
   // Laying out panics if an atom has come adrift.
   _ = Sketch.tidy(sketch.structure)
@@ -201,6 +203,15 @@ fn play(start: Sketch, moves: [Move]) -> List<Refusal> {
 test "any moves leave one connected structure that can be drawn" (acid: Acid, moves: List<Move>) {
   _ = play(Sketch.tidy(parse("CC(C)CC")), moves)
   _ = play(Sketch.of_acid(acid), moves)
+}
+
+test "a real side chain can be drawn with a bond between any two of its atoms" {
+  for acid in Acid.all {
+    start = Sketch.tidy(acid.usual_drawing().skeleton())
+    for b in 0..start.points.size {
+      for a in 0..b { _ = play(start, [:bond(u8(a), u8(b))]) }
+    }
+  }
 }
 
 // Generated lists are too short, and start over too often, to fill a board or to tangle it.
