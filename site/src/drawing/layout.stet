@@ -67,9 +67,22 @@ fn best_spot(structure: Structure, placed: Placed, parent: Int) -> Point {
     )
   }
 
-  spots.min_by(
+  best = spots.min_by(
     spot => (not is_free(spot, points), crowding(spot, points) + spot.distance_to(origin))
   ) else panic("there are always some to choose from")
+  free_spot_near(best, points)
+}
+
+// Rings that share atoms can't all be regular, so an atom steps aside if its place is taken.
+fn free_spot_near(wanted: Point, points: [Point]) -> Point {
+  if is_free(wanted, points) { return wanted }
+  for quarters in 1..=40 {
+    around = List.filled_by(24, n => wanted.step(F64(n) * full_turn / 24.0, F64(quarters) / 4.0))
+    free = around.filter(spot => is_free(spot, points))
+    if free.min_by(spot => crowding(spot, points)) is some(spot) { return spot }
+  }
+
+  panic("a board has too few atoms to fill so wide a circle")
 }
 
 // The directions in which an atom's placed bonds leave it, in order.
@@ -113,7 +126,7 @@ fn place_ring(structure: Structure, edit placed: Placed, parent: Int, first: Int
   bend = bend_to_span(from.distance_to(to), path.size + 1)
   arcs = [bend, -bend].map(turn => arc(from, chord, turn, path.size))
   best = arcs.min_by(spots => spots.sum(spot => crowding(spot, placed.values()))) else return
-  for at, atom in path { placed[atom] = best[at] }
+  for at, atom in path { placed[atom] = free_spot_near(best[at], placed.values()) }
 }
 
 // The shortest run of unplaced atoms from `first` to a placed one, and that placed atom.
