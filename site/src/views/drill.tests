@@ -133,6 +133,14 @@ test "asking by letter hides the name at once, keeps the board, and is remembere
   expect asked(tab) == ["A"]
 }
 
+test "a pair that's asked by its letters isn't named on the scoreboard" {
+  tab = open_tab("/")
+  tab.click("Letters")
+  for keys in ["c s", "c"] { _ = answer(tab, keys) }
+  expect asked(tab) == ["S", "C"] and tab.count(css(".pairs li")) == 1
+  expect not tab.screen().contains("Ser") and not tab.screen().contains("Cys")
+}
+
 test "two tabs that answer in turn both count" {
   (first, second) = (open_tab("/"), open_tab("/"))
   type_keys(first, "c s")
