@@ -1,4 +1,5 @@
 import test_tabs { BrowserTab, css, open_tab }
+import ../chemistry/acids { Acid }
 
 with test_tabs
 
@@ -139,6 +140,27 @@ test "a pair that's asked by its letters isn't named on the scoreboard" {
   for keys in ["c s", "c"] { _ = answer(tab, keys) }
   expect asked(tab) == ["S", "C"] and tab.count(css(".pairs li")) == 1
   expect not tab.screen().contains("Ser") and not tab.screen().contains("Cys")
+}
+
+test "nothing on the screen names an amino acid that's asked by its letter with no help" {
+  set_time_limit(120s)
+  tab = open_tab("/")
+  tab.click("Letters")
+
+  // Each is taken for the one after it, which is therefore in a pair by the time that it's asked.
+  for at, acid in Acid.all {
+    for target in ["The twenty", "Practice {acid.label}"] { tab.click(target) }
+    expect asked(tab) == [acid.letter] and tab.count(css(".pairs li")) == at
+    screen = tab.screen()
+    expect not screen.contains(acid.code) and not screen.lower_ascii().contains(acid.name)
+
+    next = Acid.all[(at + 1) % 20]
+    if next == :glycine {
+      tab.click("No side chain")
+    } else {
+      type_keys(tab, "{keys_for(next.letter)} enter")
+    }
+  }
 }
 
 test "two tabs that answer in turn both count" {
