@@ -113,7 +113,7 @@ test "the scoreboard shows each standing, and the pairs that are due back" {
   expect tab.texts(css(".legend li")) == ["Known 0", "Learning 2", "Shaky 1", "Not yet asked 17"]
   expect (tab.texts(css(".tiles .learning")), tab.texts(css(".tiles .shaky")))
     == (["A", "S"], ["C"])
-  expect tab.texts(css(".pairs li")) == ["Ser and Cys"] and tab.is_visible("3 rounds so far")
+  expect tab.texts(css(".pairs li")) == ["S and C"] and tab.is_visible("3 rounds so far")
 
   tab.click("Start over")
   tab.click("Cancel")

@@ -1,4 +1,5 @@
-// Where the learner stands, beside the drill.
+// Where the learner stands, beside the drill. It has no amino acid's name, which would give away a
+// question that's asked by its letter.
 import widgets/dialog
 import ../chemistry/acids { Acid }
 import ../learning/progress { Standing }
@@ -14,7 +15,6 @@ pub view Scoreboard() {
     <h2>
       if @known == Acid.all.size { "You know all twenty!" } else { "You know {@known} of 20" }
     </h2>
-    // The tiles have no names, which would give away a question that's asked by its letter.
     <ul class="tiles">
       for acid in Acid.all.sorted_by(it => it.letter) {
         standing = session.progress.card(acid).standing()
@@ -37,7 +37,7 @@ pub view Scoreboard() {
         <h3>"Coming back side by side"</h3>
         <ul class="pairs">
           for pair in @unsettled key pair {
-            <li class="badge warning">"{pair.first.code} and {pair.second.code}"</li>
+            <li class="badge warning">"{pair.first.letter} and {pair.second.letter}"</li>
           }
         </ul>
       </section>
