@@ -46,6 +46,11 @@ pub fn verdict(answer: Answer, progress: Progress) -> Verdict {
 
 // A pair gets a single verdict if both were right or both were shown. Otherwise each gets its own.
 pub fn pair_verdict(answers: [Answer], pair: Pair, progress: Progress) -> Verdict? {
+  require answers.size == 2
+  claim (result?.tone == :right) == answers.all(answer => answer.outcome() == :right)
+  claim (result?.tone == :shown) == answers.all(answer => answer.built is none)
+  claim result?.tone != :near and result?.tone != :wrong
+
   if answers.all(answer => answer.built is none) {
     headline = "Here are {pair.first.name} and {pair.second.name}."
     return Verdict { tone: :shown, headline, consequence: "They'll come back, with help." }

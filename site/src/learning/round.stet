@@ -100,13 +100,27 @@ pub fn Round.run(edit self, command: Command) {
     board == @active or identical(attempt, (old @attempts)[board])
   }
 
+  // Building never says "no side chain" for the learner, and an atom takes that answer back.
+  claim @attempts[@active].is_left_bare
+    == (old @attempts[@active].is_left_bare
+      and @attempts[@active].bench.structure().atoms.size == 2)
+
   edit attempt = @attempts[@active]
   attempt.bench.run(command)
   if attempt.bench.structure().side_size() > 0 { attempt.is_left_bare = false }
   @is_nudging = false
 }
 
-pub fn Round.leave_bare(edit self) { @attempts[@active].is_left_bare = true }
+pub fn Round.leave_bare(edit self) {
+  // It answers for the active board, and for no other.
+  claim @active == old @active and @attempts.size == old @attempts.size
+  claim every board, attempt in @attempts {
+    before = (old @attempts)[board]
+    identical(attempt, Attempt { ..before, is_left_bare: before.is_left_bare or board == @active })
+  }
+
+  @attempts[@active].is_left_bare = true
+}
 
 pub fn Round.change_cues(edit self, progress: Progress, asking: Asking) {
   // Only the cues change, so help that was given can't be forgotten.
