@@ -300,6 +300,41 @@ test "a button that's reached with Tab does just what a click on it does, on eit
   expect keyboard.texts(css(".seat.active")) == mouse.texts(css(".seat.active"))
 }
 
+// Serine is on the left and active, with its carbon given, and cysteine's board is empty.
+fn open_serine_and_cysteine() -> BrowserTab {
+  tab = open_tab("/")
+  for keys in ["c s", "c"] { _ = answer(tab, keys) }
+  tab
+}
+
+fn headlines(tab: BrowserTab) -> List<Text> { tab.texts(css(".report h2")) }
+
+// Goes on from a report, and returns the letters that are shaky and what Mix-ups says of its pairs.
+fn recorded(tab: BrowserTab) -> (List<Text>, List<Text>) {
+  tab.click("Next")
+  shaky = tab.texts(css(".tiles .shaky"))
+  tab.click("Mix-ups")
+  (shaky, tab.texts(css(".mix-up footer span")))
+}
+
+test "a right answer that was checked counts, though the other board is then shown" {
+  tab = open_serine_and_cysteine()
+  for target in ["Add oxygen", "Check"] { tab.click(target) }
+  tab.click(css(".workbench footer button:first-child"))
+  expect headlines(tab) == ["Yes, that's serine.", "This is cysteine."]
+  expect tab.texts(css(".legend li")) == ["Known 0", "Learning 2", "Shaky 1", "Not yet asked 17"]
+  expect tab.is_visible("3 rounds so far") and tab.texts(css(".pairs li")) == ["S and C"]
+  expect recorded(tab) == (["C"], ["Coming back", "1 mix-up"])
+}
+
+test "a mix-up that was checked is recorded, though the other board is then shown" {
+  tab = open_serine_and_cysteine()
+  for target in ["Add sulfur", "Check"] { tab.click(target) }
+  tab.click(css(".workbench footer button:first-child"))
+  expect headlines(tab) == ["That's cysteine, not serine.", "This is cysteine."]
+  expect recorded(tab) == (["C", "S"], ["Coming back", "2 mix-ups"])
+}
+
 // How a learner would type each side chain. These were written by hand, and not from the drawings.
 table keys_for(letter: Str) -> Str {
   "A"  => "c"
