@@ -1,6 +1,8 @@
+import random
 import ../chemistry/acids { Acid }
 import ../chemistry/comparison { compare }
 import ../chemistry/identity { is_exactly }
+import ../chemistry/structure { Structure }
 import ./progress { Pair }
 
 fn shaky_round(acid: Acid, misses: Size) -> Round {
@@ -68,5 +70,64 @@ test "no head start can be handed in untouched, and nor can an empty board" {
       var round = shaky_round(acid, misses)
       expect round.hand_in() is none
     }
+  }
+}
+
+// Anything that a learner can do in a round, short of asking to be shown.
+type Step = run(Command) | switch_boards | check | no_side_chain | ask_by(Asking)
+
+// Small side chains and frequent checks, so that a board is often checked and then touched again.
+fn random_step(edit rng: random.Rng, atoms: Int) -> Step {
+  (a, b) = (rng.below(atoms), rng.below(atoms))
+  commands: List<Command> = [
+    :add(:carbon), :add(:oxygen), :add(:sulfur), :change(:oxygen), :double, :bond(a, b), :erase,
+    :pick(a), :step(1), :ring, :cancel, :undo, :redo, :restart,
+  ]
+
+  match rng.below(10) {
+    0 | 1 => :switch_boards
+    2 | 3 => :check
+    4 => if atoms == 2 { :no_side_chain } else { :ask_by(Asking.all[rng.below(3)]) }
+    else => :run(commands[rng.below(commands.size)])
+  }
+}
+
+// Plays a round until it's handed in, and asks after each step what being shown would judge.
+fn expect_checked_answers_kept(progress: Progress, topic: Topic, edit rng: random.Rng) {
+  var round = Round(progress, topic, :names)
+
+  // What each board had on it when it was checked, for as long as that has stayed the same.
+  var checked: List<Structure?> = round.attempts.map(_ => none)
+  for _ in 0..40 {
+    board = copy round.active
+    step = random_step(edit rng, round.bench().structure().atoms.size)
+    match step {
+      :run(command) => round.run(command)
+      :switch_boards => round.activate((board + 1) % checked.size)
+      :ask_by(asking) => round.change_cues(progress, asking)
+      :check | :no_side_chain => {
+        if step == :no_side_chain { round.leave_bare() }
+        if round.attempts[board].is_answered() { checked[board] = round.bench().structure() }
+        if round.hand_in() is some(answers) {
+          expect answers.size == checked.size
+          for at, built in checked { expect built is none or answers[at].built == built }
+          return
+        }
+      }
+    }
+
+    for at, attempt in round.attempts {
+      if checked[at] != attempt.bench.structure() { checked[at] = none }
+    }
+
+    expect round.give_up().map(it => it.built) == checked
+  }
+}
+
+test "being shown judges just the answers that were checked and not changed since" (seed: Int) {
+  var rng = random.new(seed), progress = Progress()
+  progress.record_round([Answer { question: Question { acid: :serine }, built: none }])
+  for topic in [Topic.two(Pair(:serine, :cysteine)), :two(Pair(:glycine, :valine)), :one(:serine)] {
+    for _ in 0..3 { expect_checked_answers_kept(progress, topic, edit rng) }
   }
 }
