@@ -7,7 +7,13 @@ import ./progress { Progress }
 import ./schedule { Asking, Topic, question_for }
 
 // Glycine's answer is an empty board, so the learner has to say that they mean to leave it bare.
-pub data Attempt { question: Question, bench: Bench, is_left_bare: Bool = false }
+// `is_checked` is true if the answer was accepted while the other board had none, until it changes.
+pub data Attempt {
+  question: Question,
+  bench: Bench,
+  is_left_bare: Bool = false,
+  is_checked: Bool = false,
+}
 
 // A head start can happen to be another amino acid, and so is an empty board. Neither is an answer,
 // or a stray press of Check would record a mix-up that the learner never made.
@@ -35,6 +41,9 @@ pub type Round {
 }
   claim 0 <= @active < @attempts.size
 
+  // Being shown judges a checked board, so that's never a head start, or a board that's just empty.
+  claim every attempt in @attempts { not attempt.is_checked or attempt.is_answered() }
+
 pub fn Round.new(progress: Progress, topic: Topic, asking: Asking) -> Round {
   claim match topic {
     :one(acid) => result.attempts is [only] and only.question.acid == acid
@@ -49,6 +58,7 @@ pub fn Round.new(progress: Progress, topic: Topic, asking: Asking) -> Round {
       and given == question.acid.usual_drawing().first_atoms(question.head_start else 0)
       and given == attempt.bench.starting_structure()
       and not attempt.is_left_bare
+      and not attempt.is_checked
   }
 
   questions = topic.acids().map(acid => question_for(progress, acid, asking))
@@ -69,6 +79,8 @@ fn starting_sketch(question: Question) -> Sketch {
 
 pub fn Round.is_pair(self) -> Bool { @attempts.size == 2 }
 
+pub fn Round.has_checked_board(self) -> Bool { @attempts.any(attempt => attempt.is_checked) }
+
 pub fn Round.bench(self) -> Bench { @attempts[@active].bench }
 
 // Whether a board still has the same question, and the same answer to it.
@@ -86,6 +98,7 @@ spec fn are_unchanged(before: [Attempt], now: [Attempt]) -> Bool {
 pub fn Round.activate(edit self, board: Int) {
   require 0 <= board < @attempts.size
   claim @active == board and are_unchanged(old @attempts, @attempts)
+  claim every at, attempt in @attempts { attempt.is_checked == (old @attempts)[at].is_checked }
 
   if board == @active { return }
   @attempts[@active].bench.run(:cancel)
@@ -105,8 +118,14 @@ pub fn Round.run(edit self, command: Command) {
     == (old @attempts[@active].is_left_bare
       and @attempts[@active].bench.structure().atoms.size == 2)
 
+  // Any change to a board's atoms or bonds takes its check back, and no other command does.
+  claim @attempts[@active].is_checked
+    == (old @attempts[@active].is_checked and @bench().structure() == old @bench().structure())
+
   edit attempt = @attempts[@active]
+  before = attempt.bench.structure()
   attempt.bench.run(command)
+  if attempt.bench.structure() != before { attempt.is_checked = false }
   if attempt.bench.structure().side_size() > 0 { attempt.is_left_bare = false }
   @is_nudging = false
 }
@@ -143,6 +162,12 @@ pub fn Round.hand_in(edit self) -> List<Answer>? {
   claim are_unchanged(old @attempts, @attempts)
   claim if result is none { not (old @attempts)[@active].is_answered() }
 
+  // An answer that has to wait for the other board becomes checked, whether or not it's right.
+  claim every board, before in old @attempts {
+    is_accepted = board == old @active and before.is_answered() and result is none
+    @attempts[board].is_checked == (before.is_checked or is_accepted)
+  }
+
   // Each answer is what's on one board, with that board's own question.
   claim if result is some(answers) {
     answers.size == old @attempts.size and every board, attempt in old @attempts {
@@ -157,6 +182,7 @@ pub fn Round.hand_in(edit self) -> List<Answer>? {
   }
 
   if @attempts.find_where(attempt => not attempt.is_answered()) is some(board) {
+    @attempts[@active].is_checked = true
     @activate(board)
     return none
   }
@@ -164,11 +190,19 @@ pub fn Round.hand_in(edit self) -> List<Answer>? {
   @attempts.map(it => Answer { question: it.question, built: it.bench.structure() })
 }
 
-// Whatever is on the boards is unfinished, so it isn't judged.
+// A board that isn't checked is unfinished, so whatever is on it isn't judged.
 pub fn Round.give_up(self) -> List<Answer> {
   claim result.size == @attempts.size and every board, attempt in @attempts {
-    result[board].question == attempt.question and result[board].built is none
+    result[board].question == attempt.question
+      and result[board].built
+        == if attempt.is_checked { some(attempt.bench.structure()) } else { none }
   }
 
-  @attempts.map(it => Answer { question: it.question, built: none })
+  // Nobody is marked right, or as having mixed two up, for something that they didn't check.
+  claim every board, answer in result { @attempts[board].is_checked or answer.outcome() == :missed }
+
+  @attempts.map(it => Answer {
+    question: it.question,
+    built: if it.is_checked { some(it.bench.structure()) } else { none },
+  })
 }

@@ -121,6 +121,7 @@ fn expect_checked_answers_kept(progress: Progress, topic: Topic, edit rng: rando
     }
 
     expect round.give_up().map(it => it.built) == checked
+    expect round.attempts.map(it => it.is_checked) == checked.map(it => it is not none)
   }
 }
 

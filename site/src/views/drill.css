@@ -40,6 +40,20 @@
 .clue b { color: var(--near) }
 .bare { position: absolute; inset: 55% 0 auto; color: var(--muted-foreground); font-weight: 600; text-align: center; pointer-events: none }
 
+/* It sits on the seat's edge, where it covers no atom. It has no color, which could read as a verdict. */
+.checked {
+  position: absolute;
+  top: -0.65rem;
+  justify-self: center;
+  padding: 0 0.6rem;
+  border-radius: 1rem;
+  background: var(--foreground);
+  color: var(--card);
+  font-size: 0.75rem;
+  font-weight: 600;
+  line-height: 1.1rem;
+}
+
 .pair { --board-height: clamp(15rem, 100dvh - 24rem, 32rem) }
 .pair-notice { padding: 0.45rem; color: var(--near); font-size: 0.9rem; font-weight: 600; text-align: center }
 .pair .seats { column-gap: 0.5rem; padding: 0 0.5rem 0.35rem }
@@ -47,7 +61,10 @@
 .pair .seat.active { border: 2px solid var(--primary-text); background: color-mix(in srgb, var(--primary) 4%, transparent); cursor: auto }
 
 footer { position: sticky; bottom: 0; display: flex; gap: 0.25rem; padding: 0.6rem 0.75rem; border-top: 1px solid var(--border); background: var(--card) }
-footer :global(.primary) { flex: 0 1 9rem; margin-left: auto }
+footer :global(.primary) { flex: 0 100 9rem; margin-left: auto }
+
+/* Its width doesn't follow its label, or it would grow under a double click on No side chain. */
+.pair .show-me { flex: 0 1 10.5em; padding-block: 0; line-height: 1.1; white-space: normal }
 
 @media (max-width: 40rem), (max-height: 44rem) {
   .welcome .lead { font-size: 1.05rem }
@@ -59,5 +76,6 @@ footer :global(.primary) { flex: 0 1 9rem; margin-left: auto }
   .pair .prompt { padding: 0.4rem 0.1rem 0 }
   .pair .prompt h2 { font-size: 1.3rem }
   .pair .prompt p, .pair .clue, .pair-notice { font-size: 0.75rem }
+  .pair footer .ghost { padding-inline: 0.35rem }
   .pair .prompt small { display: block; font-size: 0.8rem }
 }

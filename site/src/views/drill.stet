@@ -36,9 +36,7 @@ view Workbench(round: Round) {
     <Guidance bench={round.bench()} nudge={nudge(round)}/>
     <Toolbar bench={round.bench()} on.command={session.run(value)}/>
     <footer>
-      <button class="ghost" on.click={session.give_up()}>
-        if round.is_pair() { "Show me both" } else { "Show me" }
-      </button>
+      <button class="ghost show-me" on.click={session.give_up()}>{show_me_label(round)}</button>
       // In a pair the first click moves on to the other board, which a second isn't meant for.
       <button
         class="ghost"
@@ -52,6 +50,11 @@ view Workbench(round: Round) {
   </section>
 }
 
+fn show_me_label(round: Round) -> Text {
+  if round.has_checked_board() { return "Show me the other" }
+  if round.is_pair() { "Show me both" } else { "Show me" }
+}
+
 fn nudge(round: Round) -> Text? {
   if not round.is_nudging { return none }
   if round.bench().structure().side_size() > 0 { return "That much was given. Add the rest first." }
@@ -62,6 +65,7 @@ view Seat(attempt: Attempt, board: Int, is_active: Bool) {
   <div class="seat" role="presentation" class.active={is_active} on.click={session.activate(board)}>
     <Prompt question={attempt.question}/>
     if session.progress.turn == 0 and attempt.bench.is_at_start() { <Welcome/> }
+    if attempt.is_checked { <p class="checked">"Checked"</p> }
     if attempt.is_left_bare { <p class="bare">"No side chain"</p> }
     <Board
       bench={attempt.bench}

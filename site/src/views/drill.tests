@@ -309,6 +309,14 @@ fn open_serine_and_cysteine() -> BrowserTab {
 
 fn headlines(tab: BrowserTab) -> List<Text> { tab.texts(css(".report h2")) }
 
+// How the left board is marked, and the right.
+fn marks(tab: BrowserTab) -> (Text, Text) {
+  (
+    tab.texts(css(".seat:first-child .checked")).join(""),
+    tab.texts(css(".seat:last-child .checked")).join(""),
+  )
+}
+
 // Goes on from a report, and returns the letters that are shaky and what Mix-ups says of its pairs.
 fn recorded(tab: BrowserTab) -> (List<Text>, List<Text>) {
   tab.click("Next")
@@ -320,7 +328,8 @@ fn recorded(tab: BrowserTab) -> (List<Text>, List<Text>) {
 test "a right answer that was checked counts, though the other board is then shown" {
   tab = open_serine_and_cysteine()
   for target in ["Add oxygen", "Check"] { tab.click(target) }
-  tab.click(css(".workbench footer button:first-child"))
+  expect marks(tab) == ("Checked", "")
+  tab.click("Show me the other")
   expect headlines(tab) == ["Yes, that's serine.", "This is cysteine."]
   expect tab.texts(css(".legend li")) == ["Known 0", "Learning 2", "Shaky 1", "Not yet asked 17"]
   expect tab.is_visible("3 rounds so far") and tab.texts(css(".pairs li")) == ["S and C"]
@@ -330,9 +339,67 @@ test "a right answer that was checked counts, though the other board is then sho
 test "a mix-up that was checked is recorded, though the other board is then shown" {
   tab = open_serine_and_cysteine()
   for target in ["Add sulfur", "Check"] { tab.click(target) }
-  tab.click(css(".workbench footer button:first-child"))
+  expect marks(tab) == ("Checked", "")
+  tab.click("Show me the other")
   expect headlines(tab) == ["That's cysteine, not serine.", "This is cysteine."]
   expect recorded(tab) == (["C", "S"], ["Coming back", "2 mix-ups"])
+}
+
+test "a board stays checked while the other is built on, which is then shown and not judged" {
+  tab = open_serine_and_cysteine()
+  tab.click("Your side chain for Cysteine")
+  type_keys(tab, "c s enter s")
+  tab.click("Letters")
+  expect marks(tab) == ("", "Checked")
+  tab.click("Show me the other")
+  expect headlines(tab) == ["This is serine.", "Yes, that's cysteine."]
+  expect recorded(tab) == (["S"], ["Coming back", "1 mix-up"])
+}
+
+test "a change takes a check back even if it's undone, but a pick or a refused edit doesn't" {
+  tab = open_serine_and_cysteine()
+  for target in ["Add oxygen", "Check", "Carbon 1"] { tab.click(target) }
+  expect marks(tab) == ("Checked", "")
+  type_keys(tab, "left backspace right")
+  expect marks(tab) == ("Checked", "")
+  for target in ["Add carbon", "Undo"] { tab.click(target) }
+  expect marks(tab) == ("", "")
+  tab.click("Show me both")
+  expect headlines(tab) == ["Here are serine and cysteine."]
+  expect recorded(tab) == (["C", "S"], ["Coming back", "1 mix-up"])
+}
+
+test "No side chain checks a board too" {
+  tab = open_tab("/")
+  for target in ["No side chain", "Next"] { tab.click(target) }
+  _ = answer(tab, "c")
+  for target in ["Your side chain for Glycine", "No side chain"] { tab.click(target) }
+  expect marks(tab) == ("", "Checked")
+  tab.click("Show me the other")
+  expect headlines(tab) == ["This is serine.", "Yes, that's glycine."]
+  expect recorded(tab) == (["S"], ["Coming back", "1 mix-up"])
+}
+
+test "a checked answer is recorded once, however often it's checked and however the round ends" {
+  ending = each("Check", "Show me the other")
+  tab = open_serine_and_cysteine()
+  type_keys(tab, "s enter shift+tab enter")
+  expect marks(tab) == ("Checked", "")
+  type_keys(tab, "c s")
+  tab.double_click(ending)
+  expect headlines(tab).first() == "That's cysteine, not serine."
+  expect recorded(tab).1 == ["Coming back", "2 mix-ups"]
+  tab.click("Drill")
+  expect tab.is_visible("3 rounds so far")
+}
+
+test "Show me the other doesn't push No side chain from under a second click, or Check off a phone" {
+  tab = open_glycine_and_leucine()
+  tab.resize(each(320, 390, 1280), 800)
+  before = tab.bounding_box("No side chain")
+  tab.click("No side chain")
+  expect tab.is_visible("Show me the other") and tab.bounding_box("No side chain") == before
+  expect not tab.overflows_horizontally(css(".workbench footer"))
 }
 
 // How a learner would type each side chain. These were written by hand, and not from the drawings.
