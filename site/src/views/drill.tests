@@ -48,6 +48,42 @@ test "a structure that's one atom off is shown beside the real one, and returns 
   expect tab.is_visible("Next time you'll get no help with it.")
 }
 
+fn practice(tab: BrowserTab, label: Str, keys: Str) {
+  for target in ["The twenty", "Practice {label}"] { tab.click(target) }
+  type_keys(tab, "{keys} enter")
+}
+
+test "methionine with its sulfur out of place is one atom off, and isn't a mix-up" {
+  keys = each("c s c c", "c c c s")
+  tab = open_tab("/")
+  practice(tab, "Methionine", keys)
+  expect headlines(tab) == ["One atom off methionine."]
+  expect tab.is_visible("Yours has a sulfur in the wrong place.")
+  expect (tab.texts(css(".built .marked")), tab.texts(css(".real .marked"))) == (["S"], ["S"])
+  if keys == "c s c c" {
+    expect tab.texts(css(".ranking li:first-child span")) == ["Methionine", "1 atom off"]
+  }
+
+  expect recorded(tab) == (["M"], [])
+}
+
+test "a nitrogen that's out of place in histidine or arginine is one atom off" {
+  tab = open_tab("/")
+  practice(tab, "Histidine", "c c c d n n c d r left left left left enter")
+  expect headlines(tab) == ["One atom off histidine."]
+  expect tab.is_visible("Yours has a nitrogen in the wrong place.")
+  practice(tab, "Arginine", "c c n c c n d left n")
+  expect headlines(tab) == ["One atom off arginine."]
+}
+
+test "a trade with a wrong bond isn't one atom off, and bonds are blamed before a trade" {
+  tab = open_tab("/")
+  practice(tab, "Methionine", "c s c c d")
+  expect headlines(tab) == ["That isn't methionine."]
+  practice(tab, "Asparagine", "c c n d left o")
+  expect headlines(tab) == ["Asparagine's atoms, but not its bonds."]
+}
+
 test "a ring with no double bonds is told which bonds it lacks" {
   tab = open_tab("/")
   tab.click("The twenty")
