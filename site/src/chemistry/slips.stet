@@ -69,6 +69,11 @@ spec fn is_spare_bond(larger: Structure, bond: Bond, smaller: Structure) -> Bool
 }
 
 pub spec fn is_one_atom_off(a: Structure, b: Structure) -> Bool {
+  is_plainly_one_atom_off(a, b) or has_traded_atom(a, b)
+}
+
+// Putting it right takes no other atom with it, as a trade of places does.
+pub spec fn is_plainly_one_atom_off(a: Structure, b: Structure) -> Bool {
   has_changed_atom(a, b) or has_spare_atom(a, b) or has_spare_atom(b, a) or has_moved_atom(a, b)
 }
 
@@ -111,6 +116,22 @@ spec fn is_moved_atom(a: Structure, from: Int, b: Structure, to: Int) -> Bool {
     and is_tip(a, from)
     and is_tip(b, to)
     and are_same_molecule(a.without(from), b.without(to))
+}
+
+spec fn has_traded_atom(a: Structure, b: Structure) -> Bool {
+  any atom in backbone_size..a.atoms.size {
+    any carbon in backbone_size..a.atoms.size {
+      can_trade(a, atom, carbon) and are_same_molecule(after_trade(a, atom, carbon), b)
+    }
+  }
+}
+
+spec fn can_trade(structure: Structure, atom: Int, carbon: Int) -> Bool {
+  structure.atoms[atom] is :nitrogen | :oxygen | :sulfur and structure.atoms[carbon] == :carbon
+}
+
+spec fn after_trade(structure: Structure, atom: Int, carbon: Int) -> Structure {
+  structure.with_element(atom, :carbon).with_element(carbon, structure.atoms[atom])
 }
 
 fn is_tip(structure: Structure, atom: Int) -> Bool {

@@ -102,6 +102,20 @@ test "a tip that's hung from any other atom is noticed" {
   }
 }
 
+test "a nitrogen, oxygen or sulfur that has traded places with any carbon is noticed" {
+  for real in every_drawing() {
+    for atom in backbone_size..real.atoms.size {
+      for carbon in backbone_size..real.atoms.size {
+        if real.atoms[atom] == :carbon or real.atoms[carbon] != :carbon { continue }
+        built = real.with_element(atom, :carbon).with_element(carbon, real.atoms[atom])
+
+        // Threonine is still itself when its tips trade places.
+        expect are_same(built, real) or find_slip(built, real) is not none
+      }
+    }
+  }
+}
+
 // A drawing with each atom left out in turn, and with a carbon put into each bond and on each atom.
 fn wrong_lengths(real: Structure) -> List<Structure> {
   var mistakes = List<Structure>()
