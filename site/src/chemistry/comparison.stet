@@ -3,17 +3,21 @@ import ./acids { Acid }
 import ./identity { is_drawing_of }
 import ./matching { are_same, are_same_molecule }
 import ./overlap { Match, shared_atoms }
-import ./slips { Slip, explains, find_slip, is_off_in_bonds, is_one_atom_off }
+import ./slips {
+  Slip, explains, find_slip, is_off_in_bonds, is_one_atom_off, is_plainly_one_atom_off,
+}
 import ./structure { Structure }
 
 pub type Closeness = same | slip(Slip) | apart
 
-// The kinds of closeness, with the nearest first.
-pub type Tier = exact | bonds_off | atom_off | far
+// The kinds of closeness, with the nearest first. The learner is told "one atom off" for both
+// `atom_off` and `atom_traded`.
+pub type Tier = exact | bonds_off | atom_off | atom_traded | far
 
 pub fn Closeness.tier(self) -> Tier {
   match self {
     :same => :exact
+    :slip(:traded_atom(_, _)) => :atom_traded
     :slip(slip) => if slip.is_in_bonds() { :bonds_off } else { :atom_off }
     :apart => :far
   }
@@ -25,7 +29,8 @@ pub spec fn true_tier(built: Structure, acid: Acid) -> Tier {
 
   if is_drawing_of(built, acid) { return :exact }
   if any real in acid.drawings() { is_off_in_bonds(built, real) } { return :bonds_off }
-  if any real in acid.drawings() { is_one_atom_off(built, real) } { :atom_off } else { :far }
+  if any real in acid.drawings() { is_plainly_one_atom_off(built, real) } { return :atom_off }
+  if any real in acid.drawings() { is_one_atom_off(built, real) } { :atom_traded } else { :far }
 }
 
 // `real` is whichever of the amino acid's drawings is nearest to what was built.
@@ -92,7 +97,8 @@ spec fn drawing_tier(built: Structure, real: Structure) -> Tier {
 
   if are_same_molecule(built, real) { return :exact }
   if is_off_in_bonds(built, real) { return :bonds_off }
-  if is_one_atom_off(built, real) { :atom_off } else { :far }
+  if is_plainly_one_atom_off(built, real) { return :atom_off }
+  if is_one_atom_off(built, real) { :atom_traded } else { :far }
 }
 
 fn compare_drawing(built: Structure, acid: Acid, real: Structure) -> Comparison {
@@ -128,8 +134,8 @@ pub fn compare_with_all(built: Structure) -> List<Comparison> {
   ranked(comparisons)
 }
 
-// An exact match is first, then those whose bonds differ, and then those that are one atom off.
-// Among those of one kind, the one that shares more is first.
+// An exact match is first, then those whose bonds differ, and then those that are one atom off,
+// with trades of places last. Among those of one kind, the one that shares more is first.
 pub spec fn is_ranked(comparisons: [Comparison]) -> Bool {
   every later in 0..comparisons.size {
     every earlier in 0..later {

@@ -69,3 +69,9 @@ test "one whose bonds differ is ranked above those that are an atom off" {
       .join("")
     == "ILMTV"
 }
+
+test "a trade of places is ranked after the other ways to be one atom off" {
+  // They share as much, and serine would be first in the order of the twenty.
+  ranked = compare_with_all(parse("OC")).filter(it => it.closeness != :apart)
+  expect ranked.map(it => (it.acid, it.percent_shared())) == [(:alanine, 50), (:serine, 50)]
+}

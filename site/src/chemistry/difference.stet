@@ -54,6 +54,11 @@ fn describe_slip(
 
       Difference { words, built: Marks { atoms: [atom] }, real: Marks { atoms: [real_atom] } }
     }
+    :traded_atom(atom, real_atom) => Difference {
+      words: "{subject} has {with_article(built.atoms[atom])} in the wrong place.",
+      built: Marks { atoms: [atom] },
+      real: Marks { atoms: [real_atom] },
+    }
   }
 }
 

@@ -23,6 +23,22 @@ test "each kind of slip has its own sentence" {
     == "Yours has phenylalanine's atoms, but with 1 double bond where there should be 3."
 }
 
+test "an atom that has traded places is marked alone, where it is and where it belongs" {
+  for (built, acid, element, atom, real_atom) in [
+    ("CSCC", Acid.methionine, "a sulfur", 3, 4),
+    ("NCCCC", :lysine, "a nitrogen", 2, 6),
+    ("OC", :serine, "an oxygen", 2, 3),
+    ("CC1=CNN=C1", :histidine, "a nitrogen", 6, 7),
+    ("CCNCC(N)=N", :arginine, "a nitrogen", 4, 5),
+  ] {
+    expect difference(built, acid) == Difference {
+      words: "Yours has {element} in the wrong place.",
+      built: Marks { atoms: [atom] },
+      real: Marks { atoms: [real_atom] },
+    }
+  }
+}
+
 test "a larger difference lists the atoms of each, and marks those that aren't shared" {
   expect difference("CCCCN", :asparagine) == Difference {
     words: "Yours has 4 carbons and 1 nitrogen, while asparagine has 2 carbons, 1 nitrogen and 1 oxygen.",
@@ -31,6 +47,6 @@ test "a larger difference lists the atoms of each, and marks those that aren't s
   }
 
   expect words("", :valine) == "Yours has no side chain, while valine has 3 carbons."
-  expect words("CSCC", :methionine)
+  expect words("CSC=C", :methionine)
     == "Both have 3 carbons and 1 sulfur, but they're bonded differently."
 }

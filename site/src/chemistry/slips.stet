@@ -11,6 +11,7 @@ pub type Slip =
   | extra_atom(atom: Int)
   | missing_atom(real_atom: Int)
   | misplaced_atom(atom: Int, real_atom: Int)
+  | traded_atom(atom: Int, real_atom: Int)
 
 pub fn Slip.is_in_bonds(self) -> Bool { self is :double_bonds | :extra_bond(_) | :missing_bond(_) }
 
@@ -20,6 +21,11 @@ pub fn find_slip(built: Structure, real: Structure) -> Slip? {
   // No structure that's a single atom off goes unnoticed, and none is called that wrongly.
   claim if is_one_atom_off(built, real) { result is not none }
   claim if result is some(slip) and not slip.is_in_bonds() { is_one_atom_off(built, real) }
+
+  // A trade of places is the last explanation to be tried.
+  claim if result is some(slip) and not slip.is_in_bonds() {
+    (slip is :traded_atom(_, _)) == not is_plainly_one_atom_off(built, real)
+  }
 
   // It's blamed on the bonds just if they alone can explain it, and the part that's named is at
   // fault.
@@ -36,6 +42,7 @@ pub fn find_slip(built: Structure, real: Structure) -> Slip? {
   if spare_atom(built, real) is some(atom) { return :extra_atom(atom) }
   if spare_atom(real, built) is some(atom) { return :missing_atom(atom) }
   if moved_atom(built, real) is some((atom, partner)) { return :misplaced_atom(atom, partner) }
+  if traded_atom(built, real) is some((atom, partner)) { return :traded_atom(atom, partner) }
   none
 }
 
@@ -51,6 +58,7 @@ pub spec fn explains(slip: Slip, built: Structure, real: Structure) -> Bool {
     :extra_atom(atom) => is_spare_atom(built, atom, real)
     :missing_atom(atom) => is_spare_atom(real, atom, built)
     :misplaced_atom(atom, real_atom) => is_moved_atom(built, atom, real, real_atom)
+    :traded_atom(atom, real_atom) => is_traded_atom(built, atom, real, real_atom)
   }
 }
 
@@ -72,7 +80,7 @@ pub spec fn is_one_atom_off(a: Structure, b: Structure) -> Bool {
   is_plainly_one_atom_off(a, b) or has_traded_atom(a, b)
 }
 
-// Putting it right takes no other atom with it, as a trade of places does.
+// It can be put right without moving another atom, which a trade of places can't.
 pub spec fn is_plainly_one_atom_off(a: Structure, b: Structure) -> Bool {
   has_changed_atom(a, b) or has_spare_atom(a, b) or has_spare_atom(b, a) or has_moved_atom(a, b)
 }
@@ -122,6 +130,15 @@ spec fn has_traded_atom(a: Structure, b: Structure) -> Bool {
   any atom in backbone_size..a.atoms.size {
     any carbon in backbone_size..a.atoms.size {
       can_trade(a, atom, carbon) and are_same_molecule(after_trade(a, atom, carbon), b)
+    }
+  }
+}
+
+// `partner` is where the atom belongs, which is where the carbon that it trades with was.
+spec fn is_traded_atom(a: Structure, atom: Int, b: Structure, partner: Int) -> Bool {
+  backbone_size <= atom < a.atoms.size and any carbon in backbone_size..a.atoms.size {
+    can_trade(a, atom, carbon) and any partners: List<Int> {
+      is_pairing(after_trade(a, atom, carbon), b, partners) and partners[carbon] == partner
     }
   }
 }
@@ -203,6 +220,23 @@ fn moved_atom(a: Structure, b: Structure) -> (Int, Int)? {
       if is_tip(a, from) and is_tip(b, to) and are_same(a.without(from), b.without(to)) {
         return (from, to)
       }
+    }
+  }
+
+  none
+}
+
+// Returns an atom of `a` that should trade places with a carbon, and where it belongs in `b`.
+fn traded_atom(a: Structure, b: Structure) -> (Int, Int)? {
+  claim (result is not none) == has_traded_atom(a, b)
+  claim if result is some((atom, partner)) { is_traded_atom(a, atom, b, partner) }
+
+  if a.atoms.size != b.atoms.size { return none }
+  for atom in backbone_size..a.atoms.size {
+    for carbon in backbone_size..a.atoms.size {
+      if a.atoms[atom] == :carbon or a.atoms[carbon] != :carbon { continue }
+      traded = a.with_element(atom, :carbon).with_element(carbon, a.atoms[atom])
+      if find_pairing(traded, b) is some(partners) { return (atom, partners[carbon]) }
     }
   }
 

@@ -36,6 +36,8 @@ test "two mistakes aren't a slip" {
   expect slip("CCN", :lysine) is none
   expect slip("CCCO", :lysine) is none
   expect slip("CC1CCCCC1", :tyrosine) is none
+  expect slip("CSC=C", :methionine) is none
+  expect slip("NNCCC(=C)N", :arginine) is none
 }
 
 test "a chain that's the wrong length, and has a double bond wrong too, isn't one atom off" {

@@ -84,9 +84,10 @@ fn name_the_miss(built: Structure, asked: Acid) -> (Tone, Text) {
   (nearest, tier) = read_the_miss(built, asked)
   match (tier, nearest == asked) {
     (:bonds_off, true) => (:near, "{asked.label}'s atoms, but not its bonds.")
-    (:atom_off, true) => (:near, "One atom off {asked.name}.")
+    (:atom_off | :atom_traded, true) => (:near, "One atom off {asked.name}.")
     (:bonds_off, false) => (:wrong, "Not {asked.name}, but nearly {nearest.name}.")
-    (:atom_off, false) => (:wrong, "Not {asked.name}, but one atom off {nearest.name}.")
+    (:atom_off | :atom_traded, false) =>
+      (:wrong, "Not {asked.name}, but one atom off {nearest.name}.")
     else => (:wrong, "That isn't {asked.name}.")
   }
 }

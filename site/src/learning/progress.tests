@@ -21,6 +21,11 @@ test "a near miss and giving up make it shaky, and aren't mix-ups" {
   expect Standing.all.map(standing => progress.count(standing)) == [0, 0, 2, 18]
 }
 
+test "a trade of places is a miss, whether it's near what was asked or near another" {
+  expect [Acid.methionine, :lysine].map(asked => answer(asked, "CSCC").outcome())
+    == [:missed, :missed]
+}
+
 test "it takes two right answers in a row, with no help, to know one" {
   var progress = Progress {}, standings = List<Standing>()
   for (built, help) in [("CO", none), ("CN", none), ("CO", some(1)), ("CO", none), ("CO", none)] {

@@ -99,6 +99,8 @@ test "a structure that's far off is named for whatever it's near" {
   expect answer(tab, "c c c c c n") == "Not serine, but one atom off lysine."
   expect answer(tab, "c c o left o") == "Not alanine, but nearly aspartate."
   expect answer(tab, "n n n n") == "That isn't cysteine."
+  practice(tab, "Valine", "c s c c")
+  expect headlines(tab) == ["Not valine, but one atom off methionine."]
 }
 
 test "a mix-up returns side by side, and Enter goes from one board to the other" {

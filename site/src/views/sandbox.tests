@@ -68,6 +68,16 @@ test "all twenty are ranked as it grows, and any can be put beside it" {
   expect tab.texts(css(".real .marked")) == ["C", "N", "N"]
 }
 
+test "an atom that has traded places is one atom off here too" {
+  tab = open_sandbox()
+  for key in ["c", "s", "c", "c"] { tab.press(key) }
+  expect name_shown(tab) == "None of the twenty"
+  expect tab.texts(css(".ranking li:first-child span")) == ["Methionine", "1 atom off"]
+  tab.click(css(".ranking .name", text: "Methionine"))
+  expect tab.is_visible("Yours has a sulfur in the wrong place.")
+  expect tab.texts(css(".marked")) == ["S", "S"]
+}
+
 const bench_panel = ".workbench"
 
 // The middle of an atom once it has come to rest, in pixels from the corner of the panel.
