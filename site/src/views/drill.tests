@@ -84,6 +84,16 @@ test "a trade with a wrong bond isn't one atom off, and bonds are blamed before 
   expect headlines(tab) == ["Asparagine's atoms, but not its bonds."]
 }
 
+test "arginine's clue gives its atoms in the order that they're built" {
+  tab = open_tab("/")
+  for target in ["The twenty", "Practice Arginine", "Show me", "The twenty", "Practice Arginine"] {
+    tab.click(target)
+  }
+
+  clue = "A stem of three carbons and a nitrogen, then a carbon with two more nitrogens, one double bonded."
+  expect tab.texts(css(".clue")) == ["3 of 7 atoms given. {clue}"]
+}
+
 test "a ring with no double bonds is told which bonds it lacks" {
   tab = open_tab("/")
   tab.click("The twenty")
