@@ -17,7 +17,7 @@ pub table clue(acid: Acid) -> Str {
   :glutamine     => "Glutamate, with a nitrogen in place of the single-bonded oxygen."
   :methionine    => "A chain of four with no fork, and the sulfur is third."
   :lysine        => "A long arm of four carbons, with a nitrogen for a hand."
-  :arginine      => "Three carbons, then a carbon among three nitrogens, with one double bond."
+  :arginine      => "A stem of three carbons and a nitrogen, then a carbon with two more nitrogens, one double bonded."
   :proline       => "Three carbons that loop back to the backbone's nitrogen."
   :phenylalanine => "Alanine holding a ring of six carbons, with every other bond double."
   :tyrosine      => "Phenylalanine, with an oxygen at the far corner of the ring."
