@@ -53,6 +53,25 @@ fn practice(tab: BrowserTab, label: Str, keys: Str) {
   type_keys(tab, "{keys} enter")
 }
 
+const red_key = "Red ring: doesn't belong there"
+const green_key = "Green ring: belongs there"
+
+fn ring_key(tab: BrowserTab) -> List<Text> { tab.texts(css(".ring-key li")) }
+
+test "the key has just the red and green rings that are drawn" {
+  tab = open_tab("/")
+  practice(tab, "Serine", "c c o")
+  expect ring_key(tab) == [red_key]
+  practice(tab, "Lysine", "c c c n")
+  expect ring_key(tab) == [green_key]
+  practice(tab, "Proline", "c c c")
+  expect tab.count(css(".ball.marked")) == 0 and ring_key(tab) == []
+
+  // These rings are amber.
+  tab.click("Mix-ups")
+  expect tab.count(css(".ball.marked")) == 2 and ring_key(tab) == []
+}
+
 test "methionine with its sulfur out of place is one atom off, and isn't a mix-up" {
   keys = each("c s c c", "c c c s")
   tab = open_tab("/")
@@ -60,6 +79,7 @@ test "methionine with its sulfur out of place is one atom off, and isn't a mix-u
   expect headlines(tab) == ["One atom off methionine."]
   expect tab.is_visible("Yours has a sulfur in the wrong place.")
   expect (tab.texts(css(".built .marked")), tab.texts(css(".real .marked"))) == (["S"], ["S"])
+  expect ring_key(tab) == [red_key, green_key]
   if keys == "c s c c" {
     expect tab.texts(css(".ranking li:first-child span")) == ["Methionine", "1 atom off"]
   }

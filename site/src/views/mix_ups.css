@@ -5,5 +5,3 @@ h2 { font-size: 1.15rem }
 
 footer { display: flex; align-items: center; gap: 0.5rem; margin-top: auto; font-size: 0.85rem }
 footer button { margin-left: auto }
-
-.even { --even-mark: var(--near) }

@@ -48,16 +48,14 @@ view MixUp(pair: Pair, on.practice) {
   </article>
 }
 
-// Neither of the two is a mistake, so their differences are marked in one color.
 pub view PairContrast(pair: Pair) {
   live sketch = Sketch.of_acid(pair.first)
 
-  <div class="even">
-    <Contrast
-      sketch={@sketch}
-      caption={pair.first.label}
-      subject={pair.first.label}
-      comparison={compare(@sketch.structure, pair.second)}
-    />
-  </div>
+  <Contrast
+    sketch={@sketch}
+    caption={pair.first.label}
+    subject={pair.first.label}
+    comparison={compare(@sketch.structure, pair.second)}
+    is_even={true}
+  />
 }

@@ -75,7 +75,7 @@ test "an atom that has traded places is one atom off here too" {
   expect tab.texts(css(".ranking li:first-child span")) == ["Methionine", "1 atom off"]
   tab.click(css(".ranking .name", text: "Methionine"))
   expect tab.is_visible("Yours has a sulfur in the wrong place.")
-  expect tab.texts(css(".marked")) == ["S", "S"]
+  expect tab.texts(css(".marked")) == ["S", "S"] and tab.count(css(".ring-key li")) == 2
 }
 
 const bench_panel = ".workbench"
