@@ -4,6 +4,7 @@ import ../chemistry/identity { identify }
 import ../chemistry/matching { are_same }
 import ../chemistry/notation { parse }
 import ../chemistry/structure { Bond }
+import ../drawing/camera { Camera, stage_height, stage_width }
 import ../drawing/layout { expect_no_atom_hidden }
 
 fn bench_with(notation: Str, commands: [Command]) -> Bench {
@@ -122,12 +123,22 @@ fn expect_possible(structure: Structure) {
   expect reached.size == structure.atoms.size
 }
 
+fn expect_on_stage_in_close_up(points: [Point]) {
+  camera = Camera.showing(points, is_close_up: true)
+  radius = 0.3 * camera.zoom * camera.swell
+  for point in points {
+    expect (camera.offset.x + camera.zoom * point.x).abs() + radius < stage_width / 2.0
+    expect radius - stage_height < camera.offset.y + camera.zoom * point.y < -radius
+  }
+}
+
 fn expect_drawable(bench: Bench) {
   sketch = bench.sketch()
   expect 0 <= bench.selected() < sketch.points.size == sketch.structure.atoms.size
   expect 0 <= (bench.ring_from else 0) < sketch.points.size
   expect sketch.points.all(point => point.x.is_finite() and point.y.is_finite())
   expect_no_atom_hidden(sketch.points)
+  expect_on_stage_in_close_up(sketch.points)
 
   // Laying out panics if an atom has come adrift.
   _ = Sketch.tidy(sketch.structure)

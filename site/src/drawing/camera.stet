@@ -1,19 +1,29 @@
 // Keeps a growing side chain in view, and moves no more than it has to.
+import ../chemistry/structure { backbone_size }
 import ./point { Frame, Point }
 
 // A stage's origin is at the middle of its bottom edge.
 pub const stage_width = 5.6
 pub const stage_height = 5.8
 
-// A point of the drawing is on the stage at `offset + zoom * point`.
-pub data Camera { offset: Point, zoom: F64 }
+// In a close-up the backbone nearly fills the stage's width.
+const close_up_zoom = 1.45
 
-pub fn Camera.showing(points: [Point]) -> Camera {
-  frame = Frame.around(points.list() + [Point { x: 1.3, y: 0.7 }, Point { x: -1.3, y: 0.7 }], 0.55)
-  zoom = min(1.0, min(stage_width / frame.width(), stage_height / frame.height()))
+// A point of the drawing is on the stage at `offset + zoom * point`. Each atom is drawn `swell`
+// times as large as the zoom alone would make it.
+pub data Camera { offset: Point, zoom: F64, swell: F64 }
+
+pub fn Camera.showing(points: [Point], is_close_up: Bool = false) -> Camera {
+  ribbon_ends = [Point { x: 1.31, y: 0.7 }, Point { x: -1.31, y: 0.7 }]
+  frame = Frame.around(points.list() + ribbon_ends.list(), 0.55)
+  most_zoom = if is_close_up { close_up_zoom } else { 1.0 }
+  zoom = min(most_zoom, min(stage_width / frame.width(), stage_height / frame.height()))
   too_far_left = max(0.0, -stage_width / 2.0 - frame.left * zoom)
   too_far_right = max(0.0, frame.right * zoom - stage_width / 2.0)
-  Camera { offset: Point { x: too_far_left - too_far_right, y: -frame.bottom * zoom }, zoom }
+
+  // Two atoms that reach out sideways need the camera to pull back, but they keep their size.
+  swell = if is_close_up and points.size <= backbone_size + 2 { most_zoom / zoom } else { 1.0 }
+  Camera { offset: Point { x: too_far_left - too_far_right, y: -frame.bottom * zoom }, zoom, swell }
 }
 
 // The point of the drawing that's under a pixel, when the stage is centered in a box of pixels.
@@ -24,9 +34,9 @@ pub fn Camera.point_under(self, pixel: Point, width: F64, height: F64) -> Point 
   Point { x: (x - @offset.x) / @zoom, y: (y - @offset.y) / @zoom }
 }
 
-test "even the longest chain stays on the stage" (x: i8, y: i8) {
+test "even the longest chain stays on the stage" (x: i8, y: i8, is_close_up: Bool) {
   tip = Point { x: F64(x) / 8.0, y: F64(y) / 8.0 }
-  camera = Camera.showing([tip])
+  camera = Camera.showing([tip], is_close_up: is_close_up)
   expect (camera.offset.x + camera.zoom * tip.x).abs() < stage_width / 2.0
   expect -stage_height < camera.offset.y + camera.zoom * tip.y < 0.0
 }

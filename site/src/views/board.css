@@ -12,7 +12,7 @@
 
 .scene, .board :global(.ball), .board :global(.stick) { transition: transform 0.35s cubic-bezier(0.3, 1, 0.4, 1) }
 .board :global(.ball), .board :global(.stick) { cursor: pointer; outline: none }
-.board :global(.body) { animation: pop 0.25s cubic-bezier(0.3, 1.6, 0.5, 1) }
+.board :global(.body) { scale: var(--swell); transition: scale 0.35s; animation: pop 0.25s cubic-bezier(0.3, 1.6, 0.5, 1) }
 
 @media (hover: hover) {
   .board :global(.ball:hover .halo) { fill: color-mix(in srgb, var(--primary) 14%, transparent) }

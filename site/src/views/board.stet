@@ -15,6 +15,7 @@ pub view Board(
   bench: Bench,
   label: Str,
   is_active: Bool = true,
+  is_close_up: Bool = false,
   on.command: Command,
   on.enter,
   on.submit,
@@ -26,7 +27,7 @@ pub view Board(
   var ignores_click = false
 
   live sketch = bench.sketch()
-  live camera = Camera.showing(@sketch.points)
+  live camera = Camera.showing(@sketch.points, is_close_up: is_close_up)
 
   fn hold(atom: Int, event: PointerEvent) {
     @ignores_click = false
@@ -81,6 +82,7 @@ pub view Board(
     <g
       class="scene"
       style.transform="translate({@camera.offset.x}px, {@camera.offset.y}px) scale({@camera.zoom})"
+      style.--swell="{@camera.swell}"
     >
       <Backbone/>
       if @drag is some(drag) and drag.command(@sketch) is some(command) {

@@ -1,4 +1,4 @@
-/* The boards give up whatever room a clue needs. They share a row, so a pair is at one scale. */
+/* The boards give up whatever room a clue needs. They share a row, so a pair's are one size. */
 .seats {
   display: grid;
   grid-template-rows: auto auto minmax(0, 1fr);
@@ -73,6 +73,17 @@ footer :global(.primary) { flex: 0 100 9rem; margin-left: auto }
 
 @media (max-width: 40rem) {
   .pair { --board-height: clamp(14rem, 100dvh - 28.5rem, 30rem) }
+
+  /* A long clue on a short screen makes the page taller, and not the atoms smaller. */
+  .pair .seats {
+    grid-template-rows: auto auto minmax(min(11rem, 45vw), 1fr);
+    column-gap: 0.25rem;
+    height: auto;
+    min-height: calc(var(--board-height) + 4.6rem);
+    padding-inline: 0.25rem;
+  }
+
+  .pair .seat > :global(svg.board) { contain: size }
   .pair .prompt { padding: 0.4rem 0.1rem 0 }
   .pair .prompt h2 { font-size: 1.3rem }
   .pair .prompt p, .pair .clue, .pair-notice { font-size: 0.75rem }

@@ -1,5 +1,6 @@
 // The drill's screen, which shows a round and then how it went.
 import icons { Icon }
+import viewport
 import ../chemistry/lore
 import ../learning/answer { Question }
 import ../learning/round { Attempt, Round }
@@ -8,6 +9,9 @@ import ./board { Board, Guidance }
 import ./report { Reports }
 import ./scoreboard { Scoreboard }
 import ./toolbar { Toolbar }
+
+// In pixels. drill.css calls it 40rem.
+const widest_phone = 640
 
 pub view Drill() {
   // A wrong structure is ranked against all twenty, which needs the scoreboard's room.
@@ -30,7 +34,12 @@ view Workbench(round: Round) {
     }
     <div class="seats">
       for board, attempt in round.attempts key attempt.question.acid {
-        <Seat attempt={attempt} board={board} is_active={board == round.active}/>
+        <Seat
+          attempt={attempt}
+          board={board}
+          is_active={board == round.active}
+          is_close_up={round.is_pair() and viewport.width <= widest_phone}
+        />
       }
     </div>
     <Guidance bench={round.bench()} nudge={nudge(round)}/>
@@ -61,7 +70,7 @@ fn nudge(round: Round) -> Text? {
   "Nothing is built yet. If that's your answer, press No side chain."
 }
 
-view Seat(attempt: Attempt, board: Int, is_active: Bool) {
+view Seat(attempt: Attempt, board: Int, is_active: Bool, is_close_up: Bool) {
   <div class="seat" role="presentation" class.active={is_active} on.click={session.activate(board)}>
     <Prompt question={attempt.question}/>
     if session.progress.turn == 0 and attempt.bench.is_at_start() { <Welcome/> }
@@ -71,6 +80,7 @@ view Seat(attempt: Attempt, board: Int, is_active: Bool) {
       bench={attempt.bench}
       label="Your side chain for {asked_for(attempt.question)}"
       is_active={is_active}
+      is_close_up={is_close_up}
       on.enter={session.activate(board)}
       on.command={
         session.activate(board)
