@@ -6,6 +6,7 @@ import ./point { Point, full_turn }
 pub const alpha_point = Point { x: 0.0, y: 0.0 }
 pub const nitrogen_point = Point { x: -0.866, y: 0.5 }
 pub const carbonyl_point = Point { x: 0.866, y: 0.5 }
+pub const ribbon_ends = [Point { x: -1.5, y: 0.72 }, Point { x: 1.5, y: 0.72 }]
 const left_of_arch = Point { x: -1.7, y: 0.8 }
 const under_arch = Point { x: 0.0, y: 1.0 }
 const scenery = [carbonyl_point, left_of_arch, under_arch, Point { x: 1.7, y: 0.8 }]

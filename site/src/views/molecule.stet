@@ -3,6 +3,7 @@ import ../chemistry/difference { Marks }
 import ../chemistry/structure { Element, alpha_carbon, backbone_size, double }
 import ../drawing/layout { carbonyl_point }
 import ../drawing/point { Frame, Point }
+import ../drawing/pose { Pose }
 import ../drawing/sketch { Sketch }
 
 // Drawings that are shown together share a frame, so that they're at the same scale.
@@ -11,18 +12,21 @@ pub fn frame_for(sketches: [Sketch], least_height: F64 = 2.2) -> Frame {
   Frame.around(sketches.flat_map(sketch => sketch.points) + corners, 0.55)
 }
 
-pub view Molecule(sketch: Sketch, frame: Frame, label: Str, marks: Marks = Marks {}) {
+// A pose moves each atom without turning it, so that its letter stays upright.
+pub view Molecule(sketch: Sketch, frame: Frame, label: Str, marks: Marks = Marks {}, pose: Pose = Pose {}) {
+  live points = sketch.points.map(point => pose.place(point))
+
   <svg
     class="molecule"
     viewBox="{frame.left} {frame.top} {frame.width()} {frame.height()}"
     role="img"
     aria-label={label}
   >
-    <Backbone/>
+    <Backbone pose={pose}/>
     for bond in sketch.structure.bonds key (bond.from, bond.to) {
       <Stick
-        from={sketch.points[bond.from]}
-        to={sketch.points[bond.to]}
+        from={@points[bond.from]}
+        to={@points[bond.to]}
         order={bond.order}
         class.marked={marks.bonds.has(bond)}
       />
@@ -31,7 +35,7 @@ pub view Molecule(sketch: Sketch, frame: Frame, label: Str, marks: Marks = Marks
       <Ball
         atom={atom}
         element={element}
-        point={sketch.points[atom]}
+        point={@points[atom]}
         class.marked={marks.atoms.has(atom)}
       />
     }
@@ -39,8 +43,10 @@ pub view Molecule(sketch: Sketch, frame: Frame, label: Str, marks: Marks = Marks
 }
 
 // The rest of the protein, as a ribbon that runs through the backbone's atoms.
-pub view Backbone() {
-  <g class="backbone" aria-hidden="true">
+pub view Backbone(pose: Pose = Pose {}) {
+  (across, down) = (pose.place(Point { x: 1.0, y: 0.0 }), pose.place(Point { x: 0.0, y: 1.0 }))
+
+  <g class="backbone" aria-hidden="true" style.transform="matrix({across.x}, {across.y}, {down.x}, {down.y}, 0, 0)">
     <path
       class="ribbon"
       d="M -1.5 0.72 Q -1.15 0.66 -0.866 0.5 L 0 0 L 0.866 0.5 Q 1.15 0.66 1.5 0.72"
