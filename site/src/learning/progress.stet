@@ -1,6 +1,9 @@
 // What the learner has shown so far. Time is counted in turns, one for each round of the drill.
 import json { Json }
 import ../chemistry/acids { Acid }
+import ../naming/question { Guess }
+import ../naming/run { Run }
+import ../naming/sight { Sight, misnames, pair_misnamed }
 import ./answer { Answer }
 
 pub const streak_to_know = 2
@@ -42,7 +45,8 @@ pub fn Pair.new(a: Acid, b: Acid) -> Pair {
   if Int(a) < Int(b) { Pair { first: a, second: b } } else { Pair { first: b, second: a } }
 }
 
-// `due` is the turn at which the pair should come back. It's none once they've been told apart.
+// `due` is the turn at which the pair should come back. It's none once they've been told apart. A
+// pair that's only been misnamed has no MixUp until it's opened or practiced.
 pub data MixUp { times: Size, due: Size? }
 
 // Other files can't write these fields, so recording a round is the only way that they change.
@@ -50,6 +54,7 @@ pub type Progress {
   pub readonly turn: Size = 0,
   cards: Map<Acid, Card> = Map(),
   pub readonly mix_ups: Map<Pair, MixUp> = Map(),
+  pub readonly sight: Sight = Sight(),
 }
   // Nothing is dated far ahead, where the drill would never reach it. A saved copy is tested too.
   claim every _, card in @cards { card.asked_at <= @turn }
@@ -70,6 +75,10 @@ pub fn Progress.times_confused(self, pair: Pair) -> Int { @mix_ups.get(pair)?.ti
 pub fn Progress.pair_due(self, pair: Pair) -> Size? { @mix_ups.get(pair)?.due }
 
 pub fn Progress.is_unsettled(self, pair: Pair) -> Bool { @pair_due(pair) is not none }
+
+fn Progress.is_listed(self, pair: Pair) -> Bool { @mix_ups.has(pair) or @sight.misnamed.has(pair) }
+
+pub fn Progress.has_anything_to_forget(self) -> Bool { @turn > 0 or @sight.has_had_a_round() }
 
 // Whether one of the pair was asked for, and the other was built.
 spec fn confuses(answer: Answer, pair: Pair) -> Bool {
@@ -112,7 +121,7 @@ spec fn follows(earlier: Card, answers: [Answer], now: Card) -> Bool {
 
 // A round has one answer, or two if a pair was asked side by side.
 pub fn Progress.record_round(edit self, answers: [Answer]) {
-  claim @turn == old @turn + 1
+  claim @turn == old @turn + 1 and identical(@sight, old @sight)
   claim every answer in answers { @card(answer.question.acid).asked_at == old @turn }
 
   // Each mix-up is counted once, between the right two names, and nothing else is counted as one.
@@ -180,8 +189,14 @@ pub fn Progress.record_round(edit self, answers: [Answer]) {
     }
   }
 
-  if pair_asked(answers) is some(pair) and edit @mix_ups.get(pair) is some(mix_up) {
+  // Practice treats a pair that's only been misnamed as a settled one, which a miss or help opens.
+  claim if pair_asked(answers) is some(pair) and old @is_listed(pair) {
+    @mix_ups.has(pair) and @is_unsettled(pair) == not answers.all(it => is_from_memory(it))
+  }
+
+  if pair_asked(answers) is some(pair) and @is_listed(pair) {
     is_told_apart = answers.all(it => it.outcome() == :right and not it.question.has_help())
+    edit mix_up = @mix_ups.get_or_insert(pair, MixUp { times: 0, due: none })
     mix_up.due = if is_told_apart { none } else { @turn + turns_between_pairs }
   }
 
@@ -198,7 +213,7 @@ pub fn Progress.record_round(edit self, answers: [Answer]) {
     invariant every pair: Pair {
       @pair_due(pair)
         == if answers[..at].any(it => confuses(it, pair)) {
-          before.due_once_confused(pair)
+          before.due_once_confused(pair, @turn)
         } else {
           before.pair_due(pair)
         }
@@ -248,12 +263,12 @@ fn Progress.record_answer(edit self, answer: Answer) {
 }
 
 fn Progress.record_mix_up(edit self, pair: Pair) {
-  @mix_ups[pair] = MixUp { times: @times_confused(pair) + 1, due: @due_once_confused(pair) }
+  @mix_ups[pair] = MixUp { times: @times_confused(pair) + 1, due: @due_once_confused(pair, @turn) }
 }
 
 // A pair that's already waiting keeps its place, or confusing it often enough would keep it away.
-fn Progress.due_once_confused(self, pair: Pair) -> Size {
-  soon = @turn + turns_until_pair
+fn Progress.due_once_confused(self, pair: Pair, confused_at: Int) -> Size {
+  soon = confused_at + turns_until_pair
   min(@pair_due(pair) else soon, soon)
 }
 
@@ -267,9 +282,60 @@ fn Card.after(self, is_right: Bool, had_help: Bool, turn: Size) -> Card {
   }
 }
 
-// Those that are still confused come first, and then the most often confused.
+pub fn Progress.start_naming(edit self, seed: u32) {
+  claim identical(self, Progress { ..old self, sight: @sight })
+
+  @sight.start_run(seed)
+}
+
+// Records a round of Name it, and returns its guesses, as `Sight.record` does.
+pub fn Progress.record_naming(edit self, seen: Run, names: [Acid]) -> List<Guess> {
+  // Naming never changes an amino acid's standing or rest in the drill, or counts as a mix-up.
+  claim @turn == old @turn and identical(@cards, old @cards)
+  claim every pair: Pair { @times_confused(pair) == old @times_confused(pair) }
+
+  // It never settles a pair, or puts off its return.
+  claim every pair: Pair {
+    if old @pair_due(pair) is some(due) { @pair_due(pair) is some(new_due) and new_due <= due }
+  }
+
+  // A pair is opened just by a wrong name that isn't its first, once the drill has asked both. It's
+  // then due after one other round, unless it was already due sooner.
+  claim every pair: Pair {
+    if result.any(it => misnames(it, pair))
+        and @sight.times_misnamed(pair) >= 2
+        and @card(pair.first).standing() != :unseen
+        and @card(pair.second).standing() != :unseen {
+      @pair_due(pair) == min(old @pair_due(pair) else @turn + 1, @turn + 1)
+    } else {
+      @mix_ups.get(pair) == (old @mix_ups).get(pair)
+    }
+  }
+
+  guesses = @sight.record(seen, names)
+  for guess in guesses {
+    if pair_misnamed(guess) is some(pair) and @is_worth_building(pair) {
+      due = @due_once_confused(pair, @turn - 1)
+      @mix_ups[pair] = MixUp { times: @times_confused(pair), due }
+    }
+  }
+
+  guesses
+}
+
+// One wrong name may be a slip, and the drill brings in each amino acid by itself first.
+fn Progress.is_worth_building(self, pair: Pair) -> Bool {
+  @sight.times_misnamed(pair) > 1
+    and @card(pair.first).standing() != :unseen
+    and @card(pair.second).standing() != :unseen
+}
+
+// Those that are still confused come first, and then the most often confused or misnamed.
 pub fn Progress.confused_pairs(self) -> List<Pair> {
-  @mix_ups.keys().sorted_by(pair => (not @is_unsettled(pair), -@times_confused(pair)))
+  only_misnamed = @sight.misnamed.keys().filter(pair => not @mix_ups.has(pair))
+  (@mix_ups.keys() + only_misnamed).sorted_by(
+    pair => (not @is_unsettled(pair), -(@times_confused(pair) + @sight.times_misnamed(pair)))
+  )
 }
 
 // Records any rounds at all, from a fresh start. The page doesn't call this. It's here for its

@@ -1,4 +1,5 @@
 // What the learner has shown in Name it. It's saved as part of their progress.
+import json { Json }
 import ../chemistry/acids { Acid }
 import ../learning/progress { Pair }
 import ./question { Guess, guesses_for }
@@ -12,6 +13,8 @@ pub type Sight {
   streaks: Map<Acid, Size> = Map(),
   pub readonly misnamed: Map<Pair, Size> = Map(),
 }
+
+pub Sight is Json
 
 pub fn Sight.new() -> Sight { Sight {} }
 
