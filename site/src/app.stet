@@ -10,10 +10,12 @@ import ./views/gallery { Gallery }
 import ./views/help { Help }
 import ./views/keys { page_keys }
 import ./views/mix_ups { MixUps }
+import ./views/name_it { NameIt }
 import ./views/sandbox { Sandbox }
 
 table Screen | label: Str {
   drill      | "Drill"
+  name_it    | "Name it"
   gallery    | "The twenty"
   mix_ups    | "Mix-ups"
   sandbox    | "Free build"
@@ -24,6 +26,7 @@ var shows_help = false
 var listener = shortcuts.Listener()
 
 fn press(event: KeyEvent) {
+  if @screen == :name_it { return name_it.press(event) }
   has_board = @screen == :sandbox or (@screen == :drill and session.answers is none)
   if not has_board { return }
   command = @listener.press(event, page_keys()) else return
@@ -51,7 +54,13 @@ view Page() {
       >
         view label(tab) { {tab.label} }
       </tabs.Tabs>
-      <button class="ghost icon" aria-label="How it works" on.click={@shows_help = true}>
+      // Enter on this button is its own, and doesn't go on from a report.
+      <button
+        class="ghost icon"
+        aria-label="How it works"
+        on.click={@shows_help = true}
+        on.keydown.enter={event.stop_propagation()}
+      >
         <Icon name={icons.circle_question_mark}/>
       </button>
     </header>
@@ -59,6 +68,7 @@ view Page() {
       <tabs.Panel id="screens">
         match @screen {
           :drill => <Drill/>
+          :name_it => <NameIt/>
           :gallery => <Gallery on.practice={practice(value)}/>
           :mix_ups => <MixUps on.practice={practice(value)}/>
           :sandbox => <Sandbox/>

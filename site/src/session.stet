@@ -1,10 +1,13 @@
 // The drill's state: the saved progress, and the round that's on screen.
 import storage
 import ./building/bench { Command }
+import ./chemistry/acids { Acid }
 import ./learning/answer { Answer }
 import ./learning/progress { Progress }
 import ./learning/round { Round }
 import ./learning/schedule { Asking, Topic, next_topic }
+import ./naming/question { Guess }
+import ./naming/run { Run }
 
 live saved_progress = storage.slot("progress", Progress())
 live saved_asking = storage.slot("asking", Asking.mixed)
@@ -60,6 +63,15 @@ fn finish(given: List<Answer>) {
 pub fn ask_by(choice: Asking) {
   @saved_asking.set(choice)
   @round.change_cues(@progress, choice)
+}
+
+pub fn start_naming() {
+  seed = u32(Random.below(1 << 32))
+  @saved_progress.change(it => it.start_naming(seed))
+}
+
+pub fn record_naming(seen: Run, names: List<Acid>) -> List<Guess> {
+  @saved_progress.change(it => it.record_naming(seen, names))
 }
 
 pub fn start_over() {

@@ -30,3 +30,9 @@ pub fn Frame.around(points: [Point], margin: F64) -> Frame {
 pub fn Frame.width(self) -> F64 { @right - @left }
 
 pub fn Frame.height(self) -> F64 { @bottom - @top }
+
+// A frame of this size that has the same middle.
+pub fn Frame.resized(self, width: F64, height: F64) -> Frame {
+  (left, top) = ((@left + @right - width) / 2.0, (@top + @bottom - height) / 2.0)
+  Frame { left, top, right: left + width, bottom: top + height }
+}

@@ -3,7 +3,7 @@ import widgets/shortcuts
 import ../building/bench { Bench, Command }
 import ../building/drag { Drag }
 import ../building/edits { spot_for }
-import ../chemistry/structure { Structure, alpha_carbon, backbone_nitrogen, double }
+import ../chemistry/structure { Bond, Structure, alpha_carbon, backbone_nitrogen, double }
 import ../drawing/camera { Camera, stage_height, stage_width }
 import ../drawing/point { Point }
 import ../drawing/sketch { Sketch }
@@ -90,14 +90,13 @@ pub view Board(
       }
       for bond in @sketch.structure.bonds.sorted_by(it => (it.to, it.from))
           key (bond.from, bond.to) {
-        kind = if bond.order == double { "Double" } else { "Single" }
         <Stick
           from={@sketch.points[bond.from]}
           to={@sketch.points[bond.to]}
           order={bond.order}
           role="button"
           tabindex="-1"
-          aria-label="{kind} bond from {atom_name(@sketch.structure, bond.from)} to {atom_name(@sketch.structure, bond.to)}"
+          aria-label={bond_name(@sketch.structure, bond)}
           on.click={on.command(:bond(bond.from, bond.to))}
           on.keydown.space.prevent={on.command(:bond(bond.from, bond.to))}
         />
@@ -140,6 +139,11 @@ fn atom_name(structure: Structure, atom: Int) -> Text {
   if atom == alpha_carbon { return "Alpha carbon" }
   if atom == backbone_nitrogen { return "Backbone nitrogen" }
   "{structure.atoms[atom].label} {atom - backbone_nitrogen}"
+}
+
+pub fn bond_name(structure: Structure, bond: Bond) -> Text {
+  kind = if bond.order == double { "Double" } else { "Single" }
+  "{kind} bond from {atom_name(structure, bond.from)} to {atom_name(structure, bond.to)}"
 }
 
 // Says why a command was refused, or else what can be done next.

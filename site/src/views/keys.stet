@@ -1,6 +1,7 @@
 // The keys that build a side chain. Typing C C C C N makes lysine.
 import widgets/shortcuts
 import ../building/bench { Command }
+import ../chemistry/acids { Acid }
 import ../chemistry/structure { Element }
 
 type Shortcut = shortcuts.Command<Command>
@@ -33,6 +34,15 @@ pub fn board_keys() -> List<Shortcut> {
     shortcut("left", "Select the atom before", :step(-1)),
     shortcut("right", "Select the atom after", :step(1)),
   ]
+}
+
+// In Name it, an amino acid's letter names it, in either case.
+pub fn name_keys() -> List<shortcuts.Command<Acid>> {
+  Acid.all.flat_map(acid => ["", "shift+"].map(shift => shortcuts.Command {
+    id: acid,
+    label: acid.label,
+    keys: "{shift}{acid.letter.lower_ascii()}",
+  }))
 }
 
 pub view KeyList() { <shortcuts.Sheet commands={board_keys() + page_keys()}/> }

@@ -1,4 +1,5 @@
 // The pairs that the learner has confused, with what sets each apart.
+import ../chemistry/acids { Acid }
 import ../chemistry/comparison { compare }
 import ../drawing/sketch { Sketch }
 import ../learning/progress { Pair }
@@ -49,13 +50,16 @@ view MixUp(pair: Pair, on.practice) {
 }
 
 pub view PairContrast(pair: Pair) {
-  live sketch = Sketch.of_acid(pair.first)
+  <EvenContrast acid={pair.first} sketch={Sketch.of_acid(pair.first)} other={pair.second}/>
+}
 
+// `sketch` is one of `acid`'s drawings.
+pub view EvenContrast(acid: Acid, sketch: Sketch, other: Acid) {
   <Contrast
-    sketch={@sketch}
-    caption={pair.first.label}
-    subject={pair.first.label}
-    comparison={compare(@sketch.structure, pair.second)}
+    sketch={sketch}
+    caption={acid.label}
+    subject={acid.label}
+    comparison={compare(sketch.structure, other)}
     is_even={true}
   />
 }

@@ -12,8 +12,25 @@ pub fn frame_for(sketches: [Sketch], least_height: F64 = 2.2) -> Frame {
   Frame.around(sketches.flat_map(sketch => sketch.points) + corners, 0.55)
 }
 
+// Posed drawings are at one scale too, with each in the middle of its own frame.
+pub fn posed_frames(sketches: [Sketch], poses: [Pose]) -> List<Frame> {
+  frames = List.filled_by(sketches.size, at => poses[at].frame(sketches[at].points))
+  var width = 4.0, height = 4.0
+  for frame in frames {
+    (width, height) = (max(width, frame.width()), max(height, frame.height()))
+  }
+
+  frames.map(frame => frame.resized(width, height))
+}
+
 // A pose moves each atom without turning it, so that its letter stays upright.
-pub view Molecule(sketch: Sketch, frame: Frame, label: Str, marks: Marks = Marks {}, pose: Pose = Pose {}) {
+pub view Molecule(
+  sketch: Sketch,
+  frame: Frame,
+  label: Str,
+  marks: Marks = Marks {},
+  pose: Pose = Pose {},
+) {
   live points = sketch.points.map(point => pose.place(point))
 
   <svg
@@ -46,7 +63,11 @@ pub view Molecule(sketch: Sketch, frame: Frame, label: Str, marks: Marks = Marks
 pub view Backbone(pose: Pose = Pose {}) {
   (across, down) = (pose.place(Point { x: 1.0, y: 0.0 }), pose.place(Point { x: 0.0, y: 1.0 }))
 
-  <g class="backbone" aria-hidden="true" style.transform="matrix({across.x}, {across.y}, {down.x}, {down.y}, 0, 0)">
+  <g
+    class="backbone"
+    aria-hidden="true"
+    style.transform="matrix({across.x}, {across.y}, {down.x}, {down.y}, 0, 0)"
+  >
     <path
       class="ribbon"
       d="M -1.5 0.72 Q -1.15 0.66 -0.866 0.5 L 0 0 L 0.866 0.5 Q 1.15 0.66 1.5 0.72"

@@ -6,9 +6,12 @@ import ../drawing/sketch { Sketch }
 import ../learning/answer { Answer }
 import ../learning/feedback { Verdict }
 import ../learning/progress { pair_asked }
+import ../naming/question { Guess }
+import ../naming/run { Step }
+import ../naming/verdict { verdicts }
 import ../session
 import ./contrast { Contrast }
-import ./mix_ups { PairContrast }
+import ./mix_ups { EvenContrast, PairContrast }
 import ./molecule { Molecule, frame_for }
 import ./ranking { Ranking }
 
@@ -25,14 +28,47 @@ pub view Reports(answers: List<Answer>) {
       }
     }
   </div>
+  <Onward
+    verdicts={answers.map(it => feedback.verdict(it, session.progress))}
+    on.next={session.next()}
+  />
+}
+
+// How a round of Name it went. Each picture is now upright.
+pub view NamingReports(guesses: List<Guess>, step: Step, on.next) {
+  live given = verdicts(guesses, step)
+
+  <div class="reports">
+    for side, verdict in @given key side {
+      picture = guesses[side].picture
+      sketch = Sketch.tidy(picture.structure)
+      beside = if @given.size < guesses.size {
+        guesses[1].named
+      } else {
+        guesses[side].wrong_name()
+      }
+      <article class="report panel {verdict.tone.name}">
+        <div class="story">
+          <Headline verdict={verdict}/>
+          if beside is some(other) {
+            <EvenContrast acid={picture.acid} sketch={sketch} other={other}/>
+          } else {
+            <Portrait acid={picture.acid} sketch={sketch}/>
+          }
+        </div>
+      </article>
+    }
+  </div>
+  <Onward verdicts={@given} on.next={on.next()}/>
+}
+
+view Onward(verdicts: List<Verdict>, on.next) {
   <div class="onward">
     <button
       class="primary"
-      aria-description={answers
-        .map(it => feedback.verdict(it, session.progress).headline)
-        .join(" ")}
+      aria-description={verdicts.map(it => it.headline).join(" ")}
       autofocus
-      on.click={session.next()}
+      on.click={on.next()}
     >
       "Next"
     </button>

@@ -1,0 +1,49 @@
+// What the learner is told about the names that they gave.
+import ../learning/feedback { Verdict }
+import ./question { Guess }
+import ./run { Step }
+
+// `side` is 0 for the left picture of a pair, and 1 for the right.
+pub fn verdict(guess: Guess, step: Step, side: Int) -> Verdict {
+  claim (result.tone == :right) == guess.is_right()
+  claim (result.tone == :shown) == (guess.named is none)
+
+  drawn = guess.picture.acid.name
+  consequence = match step {
+    :first_showing(_) => after_first_showing(guess)
+    :return_of(miss) if miss.taken_for is none => "That was its second look in this run."
+    :return_of(_) => if side == 0 { "It was on the left." } else { "It was on the right." }
+  }
+
+  named = guess.named
+    else return Verdict { tone: :shown, headline: "This is {drawn}.", consequence }
+  if guess.is_right() {
+    return Verdict { tone: :right, headline: "Yes, that's {drawn}.", consequence }
+  }
+
+  Verdict { tone: :wrong, headline: "That's {drawn}, not {named.name}.", consequence }
+}
+
+fn after_first_showing(guess: Guess) -> Text {
+  if guess.is_right() { return "You named it on sight." }
+  if guess.named is none {
+    return "It will come back soon, with four names to choose from."
+  }
+
+  "The two will come back side by side."
+}
+
+// A round has a verdict for each picture, except that a pair gets just one if both are right.
+pub fn verdicts(guesses: [Guess], step: Step) -> List<Verdict> {
+  if guesses.size == 2 and guesses.all(guess => guess.is_right()) {
+    return [
+      Verdict {
+        tone: :right,
+        headline: "Yes, both are right.",
+        consequence: "You told them apart on sight.",
+      },
+    ]
+  }
+
+  List.filled_by(guesses.size, side => verdict(guesses[side], step, side))
+}

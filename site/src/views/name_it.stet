@@ -1,0 +1,99 @@
+// The Name it screen, which draws a side chain at an odd angle and asks what it is.
+import widgets/shortcuts
+import ../chemistry/acids { Acid }
+import ../chemistry/structure { Structure }
+import ../drawing/sketch { Sketch }
+import ../naming/question { Picture }
+import ../quiz
+import ../session
+import ./board { bond_name }
+import ./keys { name_keys }
+import ./molecule { Molecule, posed_frames }
+import ./report { NamingReports }
+
+var listener = shortcuts.Listener()
+
+// These keys work wherever the focus is, and a held one counts once.
+pub fn press(event: KeyEvent) {
+  if event.repeat { return }
+  if quiz.report is none {
+    if @listener.press(event, name_keys()) is some(acid) { quiz.name(acid) }
+  } else if event.key == "Enter" {
+    // Otherwise this Enter would go on to press whichever button has the focus.
+    event.prevent_default()
+    quiz.next()
+  }
+}
+
+pub view NameIt() {
+  // A run is saved as soon as it's seen, so that a reload can't deal another.
+  task deal {
+    run while quiz.run is none
+
+    session.start_naming()
+  }
+
+  <section id="naming" aria-label="Name it" tabindex="-1">
+    if quiz.run is some(run) {
+      <ul class="counts muted">
+        <li>"{run.first_showings_left().with_noun("first showing", "first showings")} left"</li>
+        <li>"{session.progress.sight.count_known()} known on sight"</li>
+      </ul>
+      if quiz.report is some(report) {
+        <NamingReports guesses={report.guesses} step={report.step} on.next={quiz.next()}/>
+      } else if not run.is_over() {
+        <Question pictures={quiz.pictures} names={quiz.names}/>
+      }
+    }
+  </section>
+}
+
+view Question(pictures: List<Picture>, names: List<Acid>) {
+  live sketches = pictures.map(picture => Sketch.tidy(picture.structure))
+  live frames = posed_frames(@sketches, pictures.map(picture => picture.pose))
+
+  <div class="question panel" class.pair={pictures.size == 2}>
+    <h2 aria-live="polite">
+      if pictures.size == 1 {
+        "Name this side chain"
+      } else if names.is_empty() {
+        "Name the left one"
+      } else {
+        "Now name the right one"
+      }
+    </h2>
+    <div class="pictures">
+      for side, picture in pictures key side {
+        <figure class.active={side == names.size}>
+          <Molecule
+            sketch={@sketches[side]}
+            frame={@frames[side]}
+            pose={picture.pose}
+            label={atoms_and_bonds(picture.structure)}
+          />
+          if names.get(side) is some(name) { <figcaption>"You said {name.name}"</figcaption> }
+        </figure>
+      }
+    </div>
+    // The right one gets new buttons, so that the page drops the rest of a double tap on the
+    // left's.
+    <div class="names" role="group" aria-label="Names" key={names.size}>
+      for acid in Acid.all.sorted_by(it => it.label) {
+        <button
+          disabled={not quiz.choices.has(acid)}
+          on.click={if event.click_count <= 1 { quiz.name(acid) }}
+        >
+          <span>"{acid.label} "</span>
+          <b>{acid.letter}</b>
+        </button>
+      }
+    </div>
+    <footer><button class="ghost" on.click={quiz.give_up()}>"Show me"</button></footer>
+  </div>
+}
+
+// All that a screen reader is told of a picture.
+fn atoms_and_bonds(structure: Structure) -> Text {
+  if structure.bonds.is_empty() { return "Alpha carbon, with no atom beyond the backbone." }
+  structure.bonds.map(bond => "{bond_name(structure, bond)}.").join(" ")
+}

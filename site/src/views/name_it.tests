@@ -1,0 +1,190 @@
+import test_tabs { BrowserTab, css, open_tab }
+import ../naming/question { another }
+
+with test_tabs
+
+fn open_name_it() -> BrowserTab {
+  tab = open_tab("/")
+  tab.click("Name it")
+  tab
+}
+
+// Works out what the question draws, from left to right, by what a screen reader is told.
+fn drawn(tab: BrowserTab) -> List<Acid> {
+  List.filled_by(tab.count(css(".pictures figure")), side => {
+    figure = ".pictures figure:nth-child({side + 1})"
+    label = tab.name_of(css("{figure} svg"))
+    acid =
+      Acid.all.first_where(it => it.drawings().any(drawing => atoms_and_bonds(drawing) == label))
+    acid else panic("{label} is none of the twenty")
+  })
+}
+
+fn button_for(acid: Acid) -> Text { "{acid.label} {acid.letter}" }
+
+fn type_name(tab: BrowserTab, acid: Acid) { tab.press(acid.letter.lower_ascii()) }
+
+fn headlines(tab: BrowserTab) -> List<Text> { tab.texts(css(".report h2")) }
+
+fn counts(tab: BrowserTab) -> List<Text> { tab.texts(css(".counts li")) }
+
+fn answer_rightly(tab: BrowserTab, rounds: Int) {
+  for _ in 0..rounds {
+    for acid in drawn(tab) { type_name(tab, acid) }
+    expect tab.count(css(".report.right")) == 1
+    tab.press("enter")
+  }
+}
+
+// Answers rightly until `wanted` is drawn alone, and returns how many rounds that took.
+fn play_up_to(tab: BrowserTab, wanted: Acid) -> Int {
+  var rounds = 0
+  while drawn(tab) != [wanted] {
+    answer_rightly(tab, 1)
+    rounds += 1
+  }
+
+  rounds
+}
+
+// Answers rightly until a pair is drawn.
+fn play_up_to_pair(tab: BrowserTab) -> (Acid, Acid) {
+  loop {
+    if drawn(tab) is [left, right] { return (left, right) }
+    answer_rightly(tab, 1)
+  }
+}
+
+fn open_pair() -> (BrowserTab, Acid, Acid) {
+  tab = open_name_it()
+  type_name(tab, another(drawn(tab)[0]))
+  tab.press("enter")
+  (left, right) = play_up_to_pair(tab)
+  (tab, left, right)
+}
+
+test "it comes after Drill, and has twenty buttons in order of name" {
+  tab = open_name_it()
+  expect tab.texts(css("[role=tab]"))[..3] == ["Drill", "Name it", "The twenty"]
+  expect counts(tab) == ["20 first showings left", "0 known on sight"]
+  expect tab.texts(css(".names button")).join(", ")
+    == "Alanine A, Arginine R, Asparagine N, Aspartate D, Cysteine C, Glutamate E, Glutamine Q, "
+      + "Glycine G, Histidine H, Isoleucine I, Leucine L, Lysine K, Methionine M, Phenylalanine F, "
+      + "Proline P, Serine S, Threonine T, Tryptophan W, Tyrosine Y, Valine V"
+}
+
+test "a picture has the atoms and bonds that a screen reader is told of, and nothing names it" {
+  tab = open_name_it()
+  for _ in 0..20 {
+    [acid] = drawn(tab) else panic("it's a first showing")
+    structure = acid.usual_drawing()
+    expect tab.texts(css(".pictures .ball"))[1..].sorted()
+      == structure.atoms[1..].map(it => copy it.symbol).sorted()
+    expect tab.count(css(".pictures .stick")) == structure.bonds.size
+    expect tab.count(css(".pictures .double")) == structure.bonds.count(it => it.order == 2)
+    expect not tab.screen().replace(button_for(acid), "").lower_ascii().contains(" {acid.name}")
+    if acid == :serine {
+      expect tab.name_of(css(".pictures svg"))
+        == "Single bond from Alpha carbon to Carbon 1. Single bond from Carbon 1 to Oxygen 2."
+    }
+
+    tab.click(button_for(acid))
+    expect headlines(tab) == ["Yes, that's {acid.name}."] and tab.is_focused("Next")
+    tab.click("Next")
+  }
+}
+
+test "a wrong name draws both, with their differences in amber" {
+  tab = open_name_it()
+  _ = play_up_to(tab, :cysteine)
+  tab.press("shift+s")
+  expect headlines(tab) == ["That's cysteine, not serine."]
+  expect tab.texts(css(".contrast.even figcaption")) == ["Cysteine", "Serine"]
+  expect tab.texts(css(".contrast.even .marked")) == ["S", "O"]
+}
+
+test "neither of a pair is judged until both are named" {
+  (tab, left, right) = open_pair()
+  type_name(tab, right)
+  expect tab.is_visible("Now name the right one") and tab.is_visible("You said {right.name}")
+  expect headlines(tab) == [] and tab.count(css(".names button:disabled")) == 0
+  type_name(tab, right)
+  expect headlines(tab) == ["That's {left.name}, not {right.name}.", "Yes, that's {right.name}."]
+}
+
+test "Show me gives both of a pair if neither has been named" {
+  (tab, left, right) = open_pair()
+  tab.click("Show me")
+  expect headlines(tab) == ["This is {left.name}.", "This is {right.name}."]
+}
+
+test "a held letter answers once, and a held Enter doesn't skip a report or answer a question" {
+  (tab, left, right) = open_pair()
+  for (key, shown) in [
+    (left.letter.lower_ascii(), "Now name the right one"),
+    ("enter", "Yes, both are right."),
+    ("enter", "Name this side chain"),
+  ] {
+    if shown == "Yes, both are right." { tab.focus(button_for(right)) }
+    tab.key_down(key)
+    for _ in 0..3 { tab.key_repeat(key) }
+    tab.key_up(key)
+    expect tab.is_visible(shown)
+  }
+}
+
+test "a letter does nothing during a report, or with Ctrl, or in the help" {
+  tab = open_name_it()
+  tab.press("ctrl+c")
+  tab.click("How it works")
+  tab.press("c")
+  tab.click("Close")
+  tab.click("Show me")
+  tab.press("c")
+  expect headlines(tab)[0].starts_with("This is") and counts(tab)[0] == "19 first showings left"
+}
+
+test "Enter goes on wherever the focus is, except on the help's button" {
+  tab = open_name_it()
+  tab.click("Show me")
+  tab.press_in("How it works", "enter")
+  tab.click("Close")
+  expect headlines(tab).size == 1
+  tab.click(css(".report h2"))
+  tab.press("enter")
+  expect tab.is_visible("Name this side chain")
+}
+
+test "a reload before any answer shows the same picture" {
+  tab = open_name_it()
+  before = (drawn(tab), tab.attribute(css(".pictures .backbone"), "style"))
+  tab.reload()
+  tab.click("Name it")
+  expect (drawn(tab), tab.attribute(css(".pictures .backbone"), "style")) == before
+}
+
+test "two tabs share one run, and a left one's name doesn't outlive its round" {
+  (first, left, right) = open_pair()
+  second = open_name_it()
+  type_name(second, right)
+  for acid in [left, right] { type_name(first, acid) }
+  first.press("enter")
+  expect drawn(second) == drawn(first) and second.is_visible("Name this side chain")
+  answer_rightly(second, 1)
+  expect counts(first)[0] == "15 first showings left"
+}
+
+test "an answer to a round that another tab has finished isn't counted" {
+  tab = open_name_it()
+  before = tab.stored(:local, "progress")
+  [first] = drawn(tab) else panic("it's a first showing")
+  answer_rightly(tab, 1)
+  (after, second) = (tab.stored(:local, "progress"), drawn(tab))
+
+  // The page goes back to the first round, and then misses the other tab's save.
+  tab.store(:local, "progress", before)
+  expect drawn(tab) == [first]
+  tab.store(:local, "progress", after, is_heard: false)
+  type_name(tab, another(first))
+  expect tab.stored(:local, "progress") == after and drawn(tab) == second
+}
