@@ -68,7 +68,7 @@ view Page() {
       <tabs.Panel id="screens">
         match @screen {
           :drill => <Drill/>
-          :name_it => <NameIt/>
+          :name_it => <NameIt on.practice={practice(value)}/>
           :gallery => <Gallery on.practice={practice(value)}/>
           :mix_ups => <MixUps on.practice={practice(value)}/>
           :sandbox => <Sandbox/>

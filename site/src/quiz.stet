@@ -51,3 +51,8 @@ pub fn next() {
   Window.focus("naming")
   Window.scroll_to("top")
 }
+
+pub fn again() {
+  session.start_naming()
+  next()
+}

@@ -5,7 +5,7 @@
 .specimen h2 { font-size: 1.2rem; line-height: 1.2 }
 .specimen p { margin: 0; font-size: 0.875rem }
 .picture { --picture-height: 13rem }
-.specimen footer { display: flex; align-items: center; gap: 0.5rem; margin-top: auto; padding-top: 0.25rem; font-size: 0.8rem }
+.specimen footer { display: flex; flex-wrap: wrap; align-items: center; gap: 0.5rem; margin-top: auto; padding-top: 0.25rem; font-size: 0.8rem }
 .specimen footer button { margin-left: auto }
 
 .letter {

@@ -35,6 +35,7 @@ view Specimen(acid: Acid, on.practice) {
     <p class="muted">{lore.in_a_fold(acid)}</p>
     <footer>
       <span class="badge {tone(@card.standing())}">{@card.standing().label}</span>
+      if session.progress.sight.knows(acid) { <span class="badge success">"Known on sight"</span> }
       if @card.tries > 0 {
         <span class="score muted">"{@card.rights} of {@card.tries}"</span>
       }

@@ -3,12 +3,14 @@ import widgets/shortcuts
 import ../chemistry/acids { Acid }
 import ../chemistry/structure { Structure }
 import ../drawing/sketch { Sketch }
+import ../learning/schedule { Topic }
 import ../naming/question { Picture }
+import ../naming/run { Run }
 import ../quiz
 import ../session
 import ./board { bond_name }
 import ./keys { name_keys }
-import ./molecule { Molecule, posed_frames }
+import ./molecule { Molecule, frame_for, posed_frames }
 import ./report { NamingReports }
 
 var listener = shortcuts.Listener()
@@ -25,7 +27,7 @@ pub fn press(event: KeyEvent) {
   }
 }
 
-pub view NameIt() {
+pub view NameIt(on.practice: Topic) {
   // A run is saved as soon as it's seen, so that a reload can't deal another.
   task deal {
     run while quiz.run is none
@@ -36,12 +38,16 @@ pub view NameIt() {
   <section id="naming" aria-label="Name it" tabindex="-1">
     if quiz.run is some(run) {
       <ul class="counts muted">
-        <li>"{run.first_showings_left().with_noun("first showing", "first showings")} left"</li>
+        if not run.is_over() {
+          <li>"{run.first_showings_left().with_noun("first showing", "first showings")} left"</li>
+        }
         <li>"{session.progress.sight.count_known()} known on sight"</li>
       </ul>
       if quiz.report is some(report) {
         <NamingReports guesses={report.guesses} step={report.step} on.next={quiz.next()}/>
-      } else if not run.is_over() {
+      } else if run.is_over() {
+        <Summary run={run} on.practice={on.practice(:one(value))}/>
+      } else {
         <Question pictures={quiz.pictures} names={quiz.names}/>
       }
     }
@@ -89,6 +95,31 @@ view Question(pictures: List<Picture>, names: List<Acid>) {
       }
     </div>
     <footer><button class="ghost" on.click={quiz.give_up()}>"Show me"</button></footer>
+  </div>
+}
+
+view Summary(run: Run, on.practice: Acid) {
+  <div class="summary panel">
+    <h2>"{run.right_on_sight()} of 20 on sight"</h2>
+    <button class="primary" on.click={quiz.again()}>"Again"</button>
+    if not run.missed.is_empty() {
+      <ul class="missed" aria-label="Missed">
+        for acid in run.missed {
+          sketch = Sketch.of_acid(acid)
+          <li>
+            <Molecule
+              sketch={sketch}
+              frame={frame_for([sketch], least_height: 4.0)}
+              label="The side chain of {acid.label}"
+            />
+            <h3>"{acid.label} " <small class="muted">{acid.letter}</small></h3>
+            <button class="small" aria-label="Practice {acid.label}" on.click={on.practice(acid)}>
+              "Practice"
+            </button>
+          </li>
+        }
+      </ul>
+    }
   </div>
 }
 

@@ -188,3 +188,73 @@ test "an answer to a round that another tab has finished isn't counted" {
   type_name(tab, another(first))
   expect tab.stored(:local, "progress") == after and drawn(tab) == second
 }
+
+fn summary(tab: BrowserTab) -> List<Text> { tab.texts(css(".summary h2, .summary h3")) }
+
+// Answers rightly to the end of the run, and returns how many rounds that took.
+fn finish_run(tab: BrowserTab) -> Int {
+  var rounds = 0
+  while summary(tab).is_empty() {
+    answer_rightly(tab, 1)
+    rounds += 1
+  }
+
+  rounds
+}
+
+test "two right runs make all twenty known on sight, and leave the Drill alone" {
+  set_time_limit(120s)
+  tab = open_name_it()
+  expect finish_run(tab) == 20
+  expect summary(tab) == ["20 of 20 on sight"] and counts(tab) == ["0 known on sight"]
+  tab.click("The twenty")
+  expect tab.texts(css(".specimen .badge")) == List<Text>.filled(20, "Not yet asked")
+  for target in ["Name it", "Again"] { tab.click(target) }
+  expect finish_run(tab) == 20 and counts(tab) == ["20 known on sight"]
+
+  tab.click("The twenty")
+  expect tab.texts(css(".specimen footer"))
+    == List<Text>.filled(20, "Not yet asked Known on sight Practice")
+  tab.click("Drill")
+  expect tab.texts(css(".prompt h2")) == ["Serine Ser · S"] and tab.is_visible("You know 0 of 20")
+}
+
+test "after Show me, serine returns alone with four names that work" {
+  tab = open_name_it()
+  _ = play_up_to(tab, :serine)
+  tab.click("Show me")
+  expect headlines(tab) == ["This is serine."]
+  tab.click("Next")
+  _ = play_up_to(tab, :serine)
+  expect tab.texts(css(".names button:not(:disabled)"))
+    == ["Alanine A", "Cysteine C", "Serine S", "Threonine T"]
+  for key in ["v", "x"] { tab.press(key) }
+  expect drawn(tab) == [:serine]
+  tab.press("s")
+  expect headlines(tab) == ["Yes, that's serine."]
+  tab.click("Next")
+  _ = finish_run(tab)
+  expect summary(tab) == ["19 of 20 on sight", "Serine S"]
+  tab.click("Mix-ups")
+  expect tab.is_visible("No mix-ups yet")
+}
+
+test "Show me in every round takes 40 rounds, in fours, even with a reload after each" {
+  set_time_limit(120s)
+  reloads = each(false, true)
+  tab = open_name_it()
+  var shown = List<Acid>()
+  for round in 0..40 {
+    expect (tab.count(css(".names button:disabled")) == 16) == (round % 8 >= 4)
+    shown += drawn(tab)
+    tab.click("Show me")
+    if reloads { tab.reload() }
+    tab.click(if reloads { "Name it" } else { "Next" })
+  }
+
+  expect shown.chunks(8).all(it => it[..4] == it[4..]) and Set.of(shown).size == 20
+  expect summary(tab)[0] == "0 of 20 on sight" and tab.count(css(".summary svg")) == 20
+
+  tab.click("Practice Lysine")
+  expect tab.texts(css(".prompt h2")) == ["Lysine Lys · K"] and tab.count(css(".clue")) == 0
+}
