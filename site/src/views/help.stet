@@ -27,6 +27,11 @@ pub view Help(on.close) {
           <li>"Leave out hydrogens and charges."</li>
           <li>"Any equivalent way to draw a ring's double bonds is right."</li>
         </ul>
+        <h3>"Name it"</h3>
+        <ul>
+          <li>"Press the side chain's name, or type its letter. Enter goes on."</li>
+          <li>"Get one right first time in two runs in a row, and it's known on sight."</li>
+        </ul>
       </section>
       <section><h3>"Keys"</h3><KeyList/></section>
     </div>

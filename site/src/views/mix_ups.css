@@ -3,5 +3,5 @@
 .none { --picture-height: 15rem; max-width: 36rem; margin-inline: auto; padding: 1.5rem; text-align: center }
 h2 { font-size: 1.15rem }
 
-footer { display: flex; align-items: center; gap: 0.5rem; margin-top: auto; font-size: 0.85rem }
+footer { display: flex; flex-wrap: wrap; align-items: center; gap: 0.5rem; margin-top: auto; font-size: 0.85rem }
 footer button { margin-left: auto }

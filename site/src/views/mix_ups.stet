@@ -14,7 +14,7 @@ pub view MixUps(on.practice: Topic) {
     <div class="none panel">
       <h2>"No mix-ups yet"</h2>
       <p class="muted">
-        "If you're asked for one amino acid and build another, the two will appear here. Here's a classic:"
+        "If you're asked for one amino acid and build or name another, the two will appear here. Here's a classic:"
       </p>
       <PairContrast pair={Pair(:leucine, :isoleucine)}/>
     </div>
@@ -29,6 +29,8 @@ pub view MixUps(on.practice: Topic) {
 
 view MixUp(pair: Pair, on.practice) {
   names = "{pair.first.label} and {pair.second.name}"
+  confused = session.progress.times_confused(pair)
+  misnamed = session.progress.sight.times_misnamed(pair)
 
   <article class="mix-up panel">
     <h2>{names}</h2>
@@ -36,12 +38,13 @@ view MixUp(pair: Pair, on.practice) {
     <footer>
       if session.progress.is_unsettled(pair) {
         <span class="badge warning">"Coming back"</span>
-      } else {
+      } else if session.progress.mix_ups.has(pair) {
         <span class="badge success">"Told apart"</span>
       }
-      <span class="times muted">
-        {session.progress.times_confused(pair).with_noun("mix-up", "mix-ups")}
-      </span>
+      if confused > 0 {
+        <span class="times muted">{confused.with_noun("mix-up", "mix-ups")}</span>
+      }
+      if misnamed > 0 { <span class="times muted">"{misnamed} misnamed"</span> }
       <button class="small" aria-label="Practice {names}" on.click={on.practice()}>
         "Practice"
       </button>

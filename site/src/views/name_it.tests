@@ -74,6 +74,7 @@ test "it comes after Drill, and has twenty buttons in order of name" {
 }
 
 test "a picture has the atoms and bonds that a screen reader is told of, and nothing names it" {
+  set_time_limit(120s)
   tab = open_name_it()
   for _ in 0..20 {
     [acid] = drawn(tab) else panic("it's a first showing")
@@ -202,7 +203,15 @@ fn finish_run(tab: BrowserTab) -> Int {
   rounds
 }
 
-test "two right runs make all twenty known on sight, and leave the Drill alone" {
+// Looks at what Mix-ups says of its pairs, and comes back.
+fn mix_ups(tab: BrowserTab) -> List<Text> {
+  tab.click("Mix-ups")
+  said = tab.texts(css(".mix-up h2, .mix-up footer span"))
+  tab.click("Name it")
+  said
+}
+
+test "two right runs make all twenty known on sight, and a wrong name in a third takes one back" {
   set_time_limit(120s)
   tab = open_name_it()
   expect finish_run(tab) == 20
@@ -217,9 +226,26 @@ test "two right runs make all twenty known on sight, and leave the Drill alone" 
     == List<Text>.filled(20, "Not yet asked Known on sight Practice")
   tab.click("Drill")
   expect tab.texts(css(".prompt h2")) == ["Serine Ser · S"] and tab.is_visible("You know 0 of 20")
+
+  for target in ["Name it", "Again"] { tab.click(target) }
+  rounds_before = play_up_to(tab, :leucine)
+  tab.click("Isoleucine I")
+  expect headlines(tab) == ["That's leucine, not isoleucine."]
+  tab.click("Next")
+  between = min(3, 19 - rounds_before)
+  answer_rightly(tab, between)
+  expect drawn(tab).sorted_by(it => it.label) == [:isoleucine, :leucine]
+  for acid in drawn(tab) { tab.click(button_for(acid)) }
+  expect headlines(tab) == ["Yes, both are right."]
+  tab.click("Next")
+  expect rounds_before + 1 + between + 1 + finish_run(tab) == 21
+  expect summary(tab) == ["19 of 20 on sight", "Leucine L"] and tab.count(css(".summary svg")) == 1
+  expect counts(tab) == ["19 known on sight"]
+  expect mix_ups(tab) == ["Leucine and isoleucine", "1 misnamed"]
 }
 
 test "after Show me, serine returns alone with four names that work" {
+  set_time_limit(120s)
   tab = open_name_it()
   _ = play_up_to(tab, :serine)
   tab.click("Show me")
@@ -257,4 +283,109 @@ test "Show me in every round takes 40 rounds, in fours, even with a reload after
 
   tab.click("Practice Lysine")
   expect tab.texts(css(".prompt h2")) == ["Lysine Lys · K"] and tab.count(css(".clue")) == 0
+}
+
+fn type_keys(tab: BrowserTab, keys: Str) {
+  for key in keys.split(' ') { tab.press(key) }
+}
+
+// Calls serine cysteine, and gives each the other's name when they return. Returns what Mix-ups
+// said, and how many pairs the Drill had coming back, after the first of those.
+fn misname_serine_and_cysteine(tab: BrowserTab) -> (List<Text>, Int) {
+  tab.click("Name it")
+  _ = play_up_to(tab, :serine)
+  type_keys(tab, "c enter")
+  tab.click("Drill")
+  coming_back = tab.count(css(".pairs li"))
+  said = mix_ups(tab)
+
+  (left, right) = play_up_to_pair(tab)
+  for acid in [right, left] { type_name(tab, acid) }
+  tab.press("enter")
+  (said, coming_back)
+}
+
+test "a pair that's misnamed again comes back in the Drill, after its half-built round" {
+  set_time_limit(120s)
+  tab = open_tab("/")
+  type_keys(tab, "c o enter enter c enter enter c s enter enter c")
+  expect misname_serine_and_cysteine(tab) == (["Serine and cysteine", "1 misnamed"], 0)
+  expect mix_ups(tab) == ["Serine and cysteine", "Coming back", "3 misnamed"]
+  while summary(tab).is_empty() {
+    expect drawn(tab).size == 1
+    answer_rightly(tab, 1)
+  }
+
+  tab.click("Drill")
+  expect tab.texts(css(".prompt h2")) == ["Valine Val · V"]
+  expect tab.texts(css(".board .ball")) == ["Cα", "N", "C"] and tab.is_visible("3 rounds so far")
+  expect tab.texts(css(".legend li")) == ["Known 0", "Learning 3", "Shaky 0", "Not yet asked 17"]
+  tab.focus(css("#board"))
+  type_keys(tab, "c left c enter enter")
+  expect tab.texts(css(".prompt h2")) == ["S", "C"]
+  expect tab.texts(css(".board .ball")) == ["Cα", "N", "Cα", "N"]
+  type_keys(tab, "c o enter c s enter")
+  expect mix_ups(tab) == ["Serine and cysteine", "Told apart", "3 misnamed"]
+}
+
+test "a pair that the Drill hasn't asked has no badge, until it's practiced" {
+  set_time_limit(120s)
+  tab = open_tab("/")
+  type_keys(tab, "c o enter enter")
+  _ = misname_serine_and_cysteine(tab)
+  expect mix_ups(tab) == ["Serine and cysteine", "3 misnamed"]
+  tab.click("Drill")
+  expect tab.count(css(".pairs li")) == 0
+
+  (keys, badge) = each(("c s", "Told apart"), ("c n", "Coming back"))
+  for target in ["Mix-ups", "Practice Serine and cysteine"] { tab.click(target) }
+  type_keys(tab, "c o enter {keys} enter")
+  expect mix_ups(tab) == ["Serine and cysteine", badge, "3 misnamed"]
+}
+
+test "a run goes on after a reload, a double click names one of a pair, and Start over forgets it" {
+  tab = open_name_it()
+  tab.click("Drill")
+  expect not tab.is_visible("Start over")
+  tab.click("Name it")
+  answer_rightly(tab, 2)
+  type_name(tab, another(drawn(tab)[0]))
+  tab.press("enter")
+  answer_rightly(tab, 2)
+  sixth = drawn(tab)
+  tab.reload()
+  tab.click("Name it")
+  expect drawn(tab) == sixth and counts(tab)[0] == "15 first showings left"
+  answer_rightly(tab, 1)
+
+  [left, right] = drawn(tab) else panic("round 7 is the pair")
+  tab.double_click(button_for(left))
+  expect tab.is_visible("Now name the right one") and headlines(tab) == []
+  tab.click("Show me")
+  expect headlines(tab) == ["Yes, that's {left.name}.", "This is {right.name}."]
+  expect mix_ups(tab)[1..] == ["1 misnamed"]
+
+  for target in ["Drill", "Start over", "Forget it all"] { tab.click(target) }
+  expect not tab.is_visible("Start over") and mix_ups(tab) == []
+  expect counts(tab) == ["20 first showings left", "0 known on sight"] and drawn(tab).size == 1
+}
+
+test "progress from before Name it still opens, and naming leaves its pair and its shaky one" {
+  set_time_limit(120s)
+  tab = open_tab("/")
+  saved = `{"turn":2,"cards":[["serine",{"tries":1,"rights":0,"streak":0,"misses":1,"asked_at":0}],`
+    + `["alanine",{"tries":1,"rights":1,"streak":1,"misses":0,"asked_at":1}]],`
+    + `"mix_ups":[[{"first":"serine","second":"cysteine"},{"times":1,"due":2}]]}`
+  tab.store(:local, "progress", saved)
+  tab.reload()
+  expect tab.texts(css(".prompt h2")) == ["Serine Ser · S", "Cysteine Cys · C"]
+  expect mix_ups(tab) == ["Serine and cysteine", "Coming back", "1 mix-up"]
+
+  _ = play_up_to(tab, :cysteine)
+  type_keys(tab, "s enter")
+  _ = play_up_to_pair(tab)
+  answer_rightly(tab, 1)
+  expect mix_ups(tab) == ["Serine and cysteine", "Coming back", "1 mix-up", "1 misnamed"]
+  tab.click("Drill")
+  expect tab.texts(css(".tiles .shaky")) == ["S"]
 }

@@ -52,7 +52,7 @@ pub view Scoreboard() {
         }
       </div>
     </section>
-    if session.progress.turn > 0 {
+    if session.progress.has_anything_to_forget() {
       <footer>
         <span class="muted">"{session.progress.turn.with_noun("round", "rounds")} so far"</span>
         <button class="link" on.click={await confirm_start_over()}>"Start over"</button>
@@ -64,7 +64,7 @@ pub view Scoreboard() {
 fn confirm_start_over() {
   is_sure = await dialog.confirm(
     "Start over?",
-    detail: "This forgets which amino acids you know, and all your mix-ups.",
+    detail: "This forgets which amino acids you know, all your mix-ups, and your run in Name it.",
     accept: "Forget it all",
     is_destructive: true,
   )
