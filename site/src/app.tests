@@ -16,7 +16,14 @@ test "every screen fits a phone, and the tools and Check are in view together" {
   tab = open_tab("/")
   tab.resize(360, 740)
   tab.click("No side chain")
-  for target in ["The twenty", "Free build", "Drill", "Mix-ups", "Practice Serine and glycine"] {
+  for target in [
+    "Name it",
+    "The twenty",
+    "Free build",
+    "Drill",
+    "Mix-ups",
+    "Practice Serine and glycine",
+  ] {
     tab.click(target)
     expect not tab.overflows_horizontally(css("html"))
   }

@@ -50,3 +50,14 @@ test "a larger difference lists the atoms of each, and marks those that aren't s
   expect words("CSC=C", :methionine)
     == "Both have 3 carbons and 1 sulfur, but they're bonded differently."
 }
+
+test "any drawing beside any other amino acid has a difference to mark" {
+  for acid in Acid.all {
+    for drawing in acid.drawings() {
+      for other in Acid.all.filter(it => it != acid) {
+        difference = describe(drawing, compare(drawing, other))
+        expect difference.built != Marks {} or difference.real != Marks {}
+      }
+    }
+  }
+}
