@@ -1,7 +1,7 @@
 // What the learner has shown so far. Time is counted in turns, one for each round of the drill.
 import json { Json }
 import ../chemistry/acids { Acid }
-import ../naming/question { Guess }
+import ../naming/question { Guess, guesses_for }
 import ../naming/run { Run }
 import ../naming/sight { Sight, misnames, pair_misnamed }
 import ./answer { Answer }
@@ -290,6 +290,12 @@ pub fn Progress.start_naming(edit self, seed: u32) {
 
 // Records a round of Name it, and returns its guesses, as `Sight.record` does.
 pub fn Progress.record_naming(edit self, seen: Run, names: [Acid]) -> List<Guess> {
+  claim if old @sight.run == seen and not seen.is_over() { result == guesses_for(seen, names) }
+  claim every pair: Pair {
+    @sight.times_misnamed(pair)
+      == old @sight.times_misnamed(pair) + result.count(it => misnames(it, pair))
+  }
+
   // Naming never changes an amino acid's standing or rest in the drill, or counts as a mix-up.
   claim @turn == old @turn and identical(@cards, old @cards)
   claim every pair: Pair { @times_confused(pair) == old @times_confused(pair) }

@@ -76,6 +76,12 @@ pub fn Sight.record(edit self, seen: Run, names: [Acid]) -> List<Guess> {
     }
   }
 
+  // The run takes a first showing as missed just if it wasn't given its own name.
+  claim if not result.is_empty() and seen.step() is some(:first_showing(acid)) {
+    @run is some(now)
+      and now.missed == if names.first() == acid { seen.missed } else { seen.missed + [acid] }
+  }
+
   if @run != seen or seen.is_over() { return [] }
   guesses = guesses_for(seen, names)
   if seen.step() is some(:first_showing(acid)) {
