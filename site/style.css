@@ -56,3 +56,7 @@ aside h2 { font-size: 1rem }
   .masthead { padding: 0.25rem 0 0.6rem }
   .masthead [role="tablist"] { order: 1; width: 100% }
 }
+
+@media (max-width: 23rem) {
+  .masthead [role="tablist"] { justify-content: space-between; gap: 0.4rem }
+}

@@ -45,3 +45,9 @@ test "random use never breaks the page" {
   tab = open_tab("/")
   tab.run_random_steps(150)
 }
+
+test "all five tabs are in view on a narrow phone" {
+  tab = open_tab("/")
+  tab.resize(each(320, 360, 375), 740)
+  expect not tab.overflows_horizontally(css("[role=tablist]"))
+}
