@@ -20,10 +20,12 @@ footer { margin-top: 0.4rem; text-align: center }
 
 .summary { --picture-height: 9rem; display: grid; justify-items: center; gap: 1rem; max-width: 52rem; margin-inline: auto; padding: 1.5rem 0.75rem }
 .summary h2 { font-size: 2.1rem }
+.summary p { text-align: center; text-wrap: balance }
 .summary .primary { width: 14rem; height: 2.75rem }
 .missed { display: flex; flex-wrap: wrap; justify-content: center; gap: 1.25rem 0.5rem; margin: 0; padding: 0; list-style: none }
 .missed li { display: grid; justify-items: center; gap: 0.35rem; width: 9.5rem; margin: 0 }
-h3 { font-size: 1rem }
+h3 { margin-top: 0.5rem; font: 700 1.25rem/1.2 var(--font-heading) }
+h4 { margin: 0; font-size: 1rem }
 
 @media (max-width: 46rem) {
   .question { --picture-height: clamp(9rem, 100dvh - 31rem, 26rem); padding-inline: 0.35rem }

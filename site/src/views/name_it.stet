@@ -100,10 +100,14 @@ view Question(pictures: List<Picture>, names: List<Acid>) {
 
 view Summary(run: Run, on.practice: Acid) {
   <div class="summary panel">
-    <h2>"{run.right_on_sight()} of 20 on sight"</h2>
+    <hgroup>
+      <h2>"{run.right_on_sight()} of 20 on sight"</h2>
+      <p class="muted">"Get one right first time in two runs in a row, and it's known on sight."</p>
+    </hgroup>
     <button class="primary" on.click={quiz.again()}>"Again"</button>
     if not run.missed.is_empty() {
-      <ul class="missed" aria-label="Missed">
+      <h3 id="missed">"Missed"</h3>
+      <ul class="missed" aria-labelledby="missed">
         for acid in run.missed {
           sketch = Sketch.of_acid(acid)
           <li>
@@ -112,7 +116,7 @@ view Summary(run: Run, on.practice: Acid) {
               frame={frame_for([sketch], least_height: 4.0)}
               label="The side chain of {acid.label}"
             />
-            <h3>"{acid.label} " <small class="muted">{acid.letter}</small></h3>
+            <h4>"{acid.label} " <small class="muted">{acid.letter}</small></h4>
             <button class="small" aria-label="Practice {acid.label}" on.click={on.practice(acid)}>
               "Practice"
             </button>

@@ -191,7 +191,7 @@ test "an answer to a round that another tab has finished isn't counted" {
   expect tab.stored(:local, "progress") == after and drawn(tab) == second
 }
 
-fn summary(tab: BrowserTab) -> List<Text> { tab.texts(css(".summary h2, .summary h3")) }
+fn summary(tab: BrowserTab) -> List<Text> { tab.texts(css(".summary h2, .summary h4")) }
 
 // Answers rightly to the end of the run, and returns how many rounds that took.
 fn finish_run(tab: BrowserTab) -> Int {
@@ -243,6 +243,21 @@ test "two right runs make all twenty known on sight, and a wrong name in a third
   expect summary(tab) == ["19 of 20 on sight", "Leucine L"] and tab.count(css(".summary svg")) == 1
   expect counts(tab) == ["19 known on sight"]
   expect mix_ups(tab) == ["Leucine and isoleucine", "1 misnamed"]
+}
+
+test "the summary says how one gets known on sight, and heads any drawings as missed" {
+  set_time_limit(120s)
+  line = "Get one right first time in two runs in a row, and it's known on sight."
+  parts = css(".summary h2, .summary p, .summary h3, .summary h4")
+  tab = open_name_it()
+  _ = play_up_to(tab, :tryptophan)
+  for target in ["Show me", "Next"] { tab.click(target) }
+  _ = finish_run(tab)
+  expect tab.texts(parts) == ["19 of 20 on sight", line, "Missed", "Tryptophan W"]
+
+  tab.click("Again")
+  _ = finish_run(tab)
+  expect tab.texts(parts) == ["20 of 20 on sight", line]
 }
 
 test "after Show me, serine returns alone with four names that work" {
