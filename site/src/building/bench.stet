@@ -57,6 +57,13 @@ pub fn Bench.is_at_start(self) -> Bool { @work.sketch == @start.sketch }
 
 pub fn Bench.starting_structure(self) -> Structure { @start.sketch.structure }
 
+// Replaces what's been built with a new start, which Restart then goes back to. It's a step of its
+// own even if the atoms are the same, so that Undo always brings back just what was there.
+pub fn Bench.start_from(edit self, sketch: Sketch) {
+  @history.record(@work)
+  self = Bench { ..Bench(sketch), history: @history }
+}
+
 // A command that's refused changes nothing, and leaves its reason in `refusal`.
 pub fn Bench.run(edit self, command: Command) {
   claim if @refusal is not none {

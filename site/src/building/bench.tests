@@ -52,6 +52,21 @@ test "undo and redo skip what was refused, and cover starting over" {
   expect bench_with("C", [:add(:oxygen), :restart, :undo]).holds("CO")
 }
 
+test "a new start is built on from its last atom, and can be undone, redone and restarted from" {
+  var bench = bench_with("", [:add(:carbon), :add(:nitrogen), :add(:carbon), :ring])
+  bench.start_from(Sketch.tidy(parse("CC")))
+  expect bench.is_at_start() and bench.ring_from is none
+  for (command, notation) in [
+    (Command.undo, "CNC"),
+    (:redo, "CC"),
+    (:add(:oxygen), "CCO"),
+    (:restart, "CC"),
+  ] {
+    bench.run(command)
+    expect bench.holds(notation)
+  }
+}
+
 test "each element takes just as many bonds as it can make" {
   for (notation, room) in [("C", 3), ("N", 2), ("O", 1), ("S", 1)] {
     var bench = bench_with(notation, [])

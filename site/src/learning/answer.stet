@@ -6,7 +6,8 @@ import ../chemistry/structure { Structure }
 // What the learner is given to go on.
 pub type Cue = name | letter
 
-// A shaky amino acid comes with a clue, and with `head_start` of its atoms already in place.
+// A shaky amino acid comes with a clue, and with `head_start` of its atoms already in place. Hints
+// give the same help, a step at a time.
 pub data Question { key acid: Acid, cue: Cue = :name, head_start: Int? = none }
 
 pub fn Question.has_help(self) -> Bool { @head_start is not none }

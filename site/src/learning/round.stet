@@ -1,18 +1,21 @@
 // A round of the drill while it's being answered: one board, or two side by side.
 import ../building/bench { Bench, Command }
 import ../chemistry/matching { are_same, are_same_molecule }
+import ../chemistry/structure { Structure }
 import ../drawing/sketch { Sketch }
 import ./answer { Answer, Question }
 import ./progress { Progress }
-import ./schedule { Asking, Topic, question_for }
+import ./schedule { Asking, Topic, next_hint, question_for }
 
 // Glycine's answer is an empty board, so the learner has to say that they mean to leave it bare.
 // `is_checked` is true if the answer was accepted while the other board had none, until it changes.
+// `earlier_starts` are the head starts that hints have replaced, which Undo can bring back.
 pub data Attempt {
   question: Question,
   bench: Bench,
   is_left_bare: Bool = false,
   is_checked: Bool = false,
+  earlier_starts: List<Structure> = [],
 }
 
 // A head start can happen to be another amino acid, and so is an empty board. Neither is an answer,
@@ -23,6 +26,7 @@ pub fn Attempt.is_answered(self) -> Bool {
       @is_left_bare
     } else {
       not are_same_molecule(@bench.structure(), @bench.starting_structure())
+        and every start in @earlier_starts { not are_same_molecule(@bench.structure(), start) }
     }
 
   built = @bench.structure()
@@ -30,6 +34,7 @@ pub fn Attempt.is_answered(self) -> Bool {
     @is_left_bare
   } else {
     not are_same(built, @bench.starting_structure())
+      and not @earlier_starts.any(start => are_same(built, start))
   }
 }
 
@@ -59,6 +64,7 @@ pub fn Round.new(progress: Progress, topic: Topic, asking: Asking) -> Round {
       and given == attempt.bench.starting_structure()
       and not attempt.is_left_bare
       and not attempt.is_checked
+      and attempt.earlier_starts.is_empty()
   }
 
   questions = topic.acids().map(acid => question_for(progress, acid, asking))
@@ -88,6 +94,7 @@ spec fn is_unchanged(before: Attempt, now: Attempt) -> Bool {
   now.question == before.question
     and now.bench.structure() == before.bench.structure()
     and now.bench.starting_structure() == before.bench.starting_structure()
+    and now.earlier_starts == before.earlier_starts
     and now.is_left_bare == before.is_left_bare
 }
 
@@ -139,6 +146,22 @@ pub fn Round.leave_bare(edit self) {
   }
 
   @attempts[@active].is_left_bare = true
+}
+
+pub fn Round.can_hint(self) -> Bool { next_hint(@attempts[@active].question) is not none }
+
+// A hint goes into the question, so it counts as help however the board is changed afterward.
+pub fn Round.hint(edit self) {
+  edit attempt = @attempts[@active]
+  given = next_hint(attempt.question) else return
+  attempt.question.head_start = given
+  if given > 0 {
+    attempt.earlier_starts.push(attempt.bench.starting_structure())
+    attempt.bench.start_from(starting_sketch(attempt.question))
+    (attempt.is_left_bare, attempt.is_checked) = (false, false)
+  }
+
+  @is_nudging = false
 }
 
 pub fn Round.change_cues(edit self, progress: Progress, asking: Asking) {

@@ -151,6 +151,14 @@ fn atoms_to_give(size: Int, misses: Int) -> Int {
   if misses == 1 { size / 2 } else { size * 3 / 4 }
 }
 
+// The head start that a hint would leave a question with, where 0 is the clue alone. It's none if
+// there's nothing left to give.
+pub fn next_hint(question: Question) -> Int? {
+  given = question.head_start else return 0
+  size = question.acid.usual_drawing().side_size()
+  [1, 2].map(misses => atoms_to_give(size, misses)).first_where(atoms => atoms > given)
+}
+
 // Whether a round on `topic` brings `awaited` back. An amino acid comes back in a pair too.
 fn brings_back(topic: Topic, awaited: Topic) -> Bool {
   topic == awaited or (awaited is :one(acid) and topic.acids().has(acid))
