@@ -41,6 +41,10 @@ pub fn run(command: Command) {
   if @answers is none { @round.run(command) }
 }
 
+pub fn hint() {
+  if @answers is none { @round.hint() }
+}
+
 pub fn activate(board: Int) { @round.activate(board) }
 
 pub fn check() {

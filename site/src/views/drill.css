@@ -62,6 +62,10 @@
 
 footer { position: sticky; bottom: 0; display: flex; gap: 0.25rem; padding: 0.6rem 0.75rem; border-top: 1px solid var(--border); background: var(--card) }
 footer :global(.primary) { flex: 0 100 9rem; margin-left: auto }
+.hint { min-width: 2.75rem }
+
+/* A click on it would take the keys from the board, so the footer gets that, and ignores it. */
+.hint:disabled { pointer-events: none }
 
 /* Its width doesn't follow its label, or it would grow under a double click on No side chain. */
 .pair .show-me { flex: 0 1 10.5em; padding-block: 0; line-height: 1.1; white-space: normal }
@@ -87,6 +91,11 @@ footer :global(.primary) { flex: 0 100 9rem; margin-left: auto }
   .pair .prompt { padding: 0.4rem 0.1rem 0 }
   .pair .prompt h2 { font-size: 1.3rem }
   .pair .prompt p, .pair .clue, .pair-notice { font-size: 0.75rem }
-  .pair footer .ghost { padding-inline: 0.35rem }
+  footer .ghost { padding-inline: 0.35rem }
   .pair .prompt small { display: block; font-size: 0.8rem }
+}
+
+@media (max-width: 23rem) {
+  footer { gap: 0; padding-inline: 0.35rem }
+  .hint { min-width: auto }
 }

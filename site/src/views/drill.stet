@@ -13,6 +13,9 @@ import ./toolbar { Toolbar }
 // In pixels. drill.css calls it 40rem.
 const widest_phone = 640
 
+// In milliseconds. A finger's taps aren't always counted, as a mouse's clicks are.
+const double_tap_time = 500.0
+
 pub view Drill() {
   // A wrong structure is ranked against all twenty, which needs the scoreboard's room.
   is_ranking = (session.answers else []).any(it => it.built is not none and it.outcome() != :right)
@@ -28,6 +31,21 @@ pub view Drill() {
 }
 
 view Workbench(round: Round) {
+  var hinted_at: F64? = none
+
+  // After a click the keys go back to the board. Someone who tabbed to Hint keeps their place, for
+  // as long as it can be pressed.
+  fn hint(event: PointerEvent) {
+    is_second_tap =
+      event.touch and @hinted_at is some(time) and event.time_stamp - time < double_tap_time
+    if event.click_count <= 1 and not is_second_tap {
+      session.hint()
+      @hinted_at = event.time_stamp
+    }
+
+    if event.click_count > 0 or not session.round.can_hint() { Window.focus("board") }
+  }
+
   <section class="workbench panel" class.pair={round.is_pair()}>
     if round.is_pair() {
       <p class="pair-notice">"You've mixed these two up. Build them side by side."</p>
@@ -44,8 +62,16 @@ view Workbench(round: Round) {
     </div>
     <Guidance bench={round.bench()} nudge={nudge(round)}/>
     <Toolbar bench={round.bench()} on.command={session.run(value)}/>
-    <footer>
+    <footer on.mousedown={if event.target_is_self { event.prevent_default() }}>
       <button class="ghost show-me" on.click={session.give_up()}>{show_me_label(round)}</button>
+      <button
+        class="ghost hint"
+        disabled={not round.can_hint()}
+        on.click={hint(event)}
+        on.keydown.enter={if event.repeat { event.prevent_default() }}
+      >
+        "Hint"
+      </button>
       // In a pair the first click moves on to the other board, which a second isn't meant for.
       <button
         class="ghost"
@@ -73,7 +99,11 @@ fn nudge(round: Round) -> Text? {
 view Seat(attempt: Attempt, board: Int, is_active: Bool, is_close_up: Bool) {
   <div class="seat" role="presentation" class.active={is_active} on.click={session.activate(board)}>
     <Prompt question={attempt.question}/>
-    if session.progress.turn == 0 and attempt.bench.is_at_start() { <Welcome/> }
+    if session.progress.turn == 0
+        and attempt.bench.is_at_start()
+        and not attempt.question.has_help() {
+      <Welcome/>
+    }
     if attempt.is_checked { <p class="checked">"Checked"</p> }
     if attempt.is_left_bare { <p class="bare">"No side chain"</p> }
     <Board

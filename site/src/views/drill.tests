@@ -1,4 +1,4 @@
-import test_tabs { BrowserTab, css, open_tab }
+import test_tabs { BrowserTab, css, open_tab, wait }
 import ../chemistry/acids { Acid }
 
 with test_tabs
@@ -351,14 +351,29 @@ test "typing goes to whichever board of a pair has been tabbed to" {
 test "a button that's reached with Tab does just what a click on it does, on either board" {
   set_time_limit(120s)
   board = each("Glycine", "Leucine")
-  button =
-    each("Add oxygen", "Double", "Ring", "Erase", "Undo", "Restart", "No side chain", "Check")
+  button = each(
+    "Add oxygen",
+    "Double",
+    "Ring",
+    "Erase",
+    "Undo",
+    "Restart",
+    "Hint",
+    "No side chain",
+    "Check",
+  )
   (mouse, keyboard) = (open_glycine_and_leucine("mouse"), open_glycine_and_leucine("keyboard"))
   for tab in [mouse, keyboard] {
     tab.press_in(
       "Your side chain for {board}",
       if button == "No side chain" { "left" } else { "c" },
     )
+  }
+
+  // Glycine is shaky, so it came with its only hint.
+  if (board, button) == ("Glycine", "Hint") {
+    expect mouse.is_disabled(button)
+    return
   }
 
   mouse.click(button)
@@ -468,6 +483,189 @@ test "Show me the other doesn't push No side chain from under a second click, or
   tab.click("No side chain")
   expect tab.is_visible("Show me the other") and tab.bounding_box("No side chain") == before
   expect not tab.overflows_horizontally(css(".workbench footer"))
+}
+
+fn open_practice(label: Str) -> BrowserTab {
+  tab = open_tab("/")
+  for target in ["The twenty", "Practice {label}"] { tab.click(target) }
+  tab
+}
+
+fn clues(tab: BrowserTab) -> List<Text> { tab.texts(css(".clue")) }
+
+// The active board's atoms beyond the backbone, such as "CO".
+fn built(tab: BrowserTab) -> Text { tab.texts(css("#board .ball"))[2..].join("") }
+
+fn legend(tab: BrowserTab) -> List<Text> { tab.texts(css(".legend li")) }
+
+test "Hint gives the clue, then half, then three quarters, and records nothing" {
+  clue = "Valine's V, on a stem that's one carbon longer."
+  tab = open_practice("Leucine")
+  type_keys(tab, "c o")
+  tab.click("Hint")
+  expect (clues(tab), built(tab)) == ([clue], "CO")
+  tab.click("Hint")
+  expect (clues(tab), built(tab)) == (["2 of 4 atoms given. {clue}"], "CC")
+  tab.click("Hint")
+  expect (clues(tab), built(tab)) == (["3 of 4 atoms given. {clue}"], "CCC")
+  expect tab.is_visible("Single bond from Carbon 1 to Carbon 2")
+  expect tab.is_visible("Single bond from Carbon 2 to Carbon 3")
+  expect tab.is_disabled("Hint") and legend(tab)[3] == "Not yet asked 20"
+}
+
+test "after a hint the keys go on from its last atom, and a right answer isn't shaky" {
+  tab = open_practice("Lysine")
+  for _ in 0..2 { tab.click("Hint") }
+  expect tab.texts(css(".clue b")) == ["2 of 5 atoms given."] and tab.is_focused(css("#board"))
+  type_keys(tab, "c c n enter")
+  expect headlines(tab) == ["Yes, that's lysine."] and tab.is_visible("1 round so far")
+  expect legend(tab) == ["Known 0", "Learning 1", "Shaky 0", "Not yet asked 19"]
+  tab.click("Next")
+  expect asked(tab) == ["Serine Ser · S"] and clues(tab) == []
+}
+
+test "the smallest side chains have fewer hints" {
+  tab = open_tab("/")
+  for _ in 0..2 { tab.click("Hint") }
+  expect tab.texts(css(".clue b")) == ["1 of 2 atoms given."] and tab.is_disabled("Hint")
+  expect answer(tab, "o") == "Yes, that's serine."
+  tab.click("Hint")
+  expect (clues(tab), built(tab)) == (["The smallest branch that's still a branch."], "")
+  expect tab.is_disabled("Hint")
+  for target in ["The twenty", "Practice Glycine", "Hint"] { tab.click(target) }
+  expect clues(tab) == ["The smallest of all. Less is more."] and tab.is_disabled("Hint")
+  expect headlines(tab) == [] and tab.count(css(".bare")) == 0
+}
+
+test "Undo brings back what a hint replaced, and Restart what it gave" {
+  tab = open_practice("Methionine")
+  type_keys(tab, "c n")
+  for _ in 0..2 { tab.click("Hint") }
+  expect built(tab) == "CC"
+  tab.click("Undo")
+  expect built(tab) == "CN" and tab.texts(css(".clue b")) == ["2 of 4 atoms given."]
+  tab.click("Restart")
+  expect built(tab) == "CC"
+}
+
+test "Hint goes on from what a shaky one came with" {
+  tab = open_practice("Tryptophan")
+  for target in ["Show me", "The twenty", "Practice Tryptophan"] { tab.click(target) }
+  expect tab.texts(css(".clue b")) == ["5 of 10 atoms given."]
+  tab.click("Hint")
+  expect tab.texts(css(".clue b")) == ["7 of 10 atoms given."] and tab.is_disabled("Hint")
+  expect built(tab) == "CCCNCCC"
+  for target in ["Show me", "The twenty", "Practice Tryptophan"] { tab.click(target) }
+  expect tab.texts(css(".clue b")) == ["7 of 10 atoms given."] and tab.is_disabled("Hint")
+}
+
+test "in a pair, Hint is the active board's, and leaves the other checked" {
+  tab = open_serine_and_cysteine()
+  expect tab.is_disabled("Hint")
+  for target in ["Add oxygen", "Check", "Hint"] { tab.click(target) }
+  expect clues(tab)[1] == "Serine, with sulfur in place of the oxygen." and built(tab) == ""
+  expect tab.texts(css(".seat:first-child .ball")) == ["Cα", "N", "C", "O"]
+  expect marks(tab) == ("Checked", "")
+}
+
+test "a right answer after the clue doesn't make one known, and a known one is learned again" {
+  tab = open_tab("/")
+  for (is_hinted, known) in [(false, 0), (true, 0), (false, 0), (false, 1), (true, 0)] {
+    for target in ["The twenty", "Practice Serine"] { tab.click(target) }
+    expect clues(tab) == []
+    if is_hinted { tab.click("Hint") }
+    type_keys(tab, "c o enter")
+    expect legend(tab)[..3] == ["Known {known}", "Learning {1 - known}", "Shaky 0"]
+  }
+}
+
+test "a pair that's built with a hint isn't settled" {
+  tab = open_serine_and_cysteine()
+  _ = answer(tab, "o enter c s")
+  for target in ["Mix-ups", "Practice Serine and cysteine"] { tab.click(target) }
+  expect clues(tab) == []
+  tab.click("Hint")
+  type_keys(tab, "c o enter c s enter")
+  expect tab.is_visible("They'll come back together, for you to build with no help.")
+}
+
+test "a double click on Hint is one press" {
+  tab = open_practice("Valine")
+  tab.double_click("Hint")
+  expect (clues(tab), built(tab)) == (["Three carbons that make a V on a stem."], "")
+  expect not tab.is_disabled("Hint") and tab.is_focused(css("#board"))
+}
+
+test "a double tap on Hint is one press, and a later tap is another" {
+  tab = open_practice("Valine")
+  tab.resize(390, 800)
+  box = tab.bounding_box("Hint")
+  for atoms in ["", "C"] {
+    for _ in 0..2 {
+      tab.finger_down(css("html"), box.x + box.width / 2.0, box.y + box.height / 2.0)
+      tab.finger_up()
+    }
+
+    expect clues(tab).size == 1 and built(tab) == atoms
+    wait(1s)
+  }
+}
+
+test "a double click that disables Hint still leaves the keys with the board" {
+  tab = open_practice("Alanine")
+
+  // Measuring moves the test to Chromium, where a click on a disabled button takes the focus away.
+  expect not tab.overflows_horizontally(css("html"))
+  tab.press("c")
+  tab.double_click("Hint")
+  expect tab.is_disabled("Hint")
+  tab.press("enter")
+  expect headlines(tab) == ["Yes, that's alanine."]
+}
+
+fn expect_buttons_whole(tab: BrowserTab, labels: [Str], height: F64) {
+  panel = tab.bounding_box(css(".workbench"))
+  var edge = panel.x
+  for label in labels {
+    box = tab.bounding_box(label)
+    expect edge <= box.x + 0.01 and box.y + box.height <= height
+    expect not tab.overflows_horizontally(label)
+    edge = box.x + box.width
+  }
+
+  expect edge <= panel.x + panel.width and not tab.overflows_horizontally(css("html"))
+}
+
+test "on a phone no button is cut off, alone or in a pair" {
+  set_time_limit(120s)
+  tab = open_tab("/")
+  tab.resize(each(320, 390), 800)
+  expect_buttons_whole(tab, ["Show me", "Hint", "No side chain", "Check"], 800.0)
+  for keys in ["c s", "c"] { _ = answer(tab, keys) }
+  expect_buttons_whole(tab, ["Show me both", "Hint", "No side chain", "Check"], 800.0)
+  for target in ["Add oxygen", "Check", "Hint"] { tab.click(target) }
+  expect_buttons_whole(tab, ["Show me the other", "Hint", "No side chain", "Check"], 800.0)
+}
+
+test "a held Enter on Hint is one press, and the keys go to the board once it's disabled" {
+  tab = open_tab("/")
+  tab_to(tab, "Hint")
+  for atoms in ["", "C"] {
+    expect tab.is_focused("Hint")
+    tab.key_down("enter")
+    for _ in 0..3 { tab.key_repeat("enter") }
+    tab.key_up("enter")
+    expect clues(tab).size == 1 and built(tab) == atoms
+  }
+
+  expect tab.is_focused(css("#board"))
+}
+
+test "Name it and Free build have no Hint" {
+  tab = open_tab("/")
+  expect tab.is_visible("Hint")
+  tab.click(each("Name it", "Free build"))
+  expect not tab.is_visible("Hint")
 }
 
 // How a learner would type each side chain. These were written by hand, and not from the drawings.
