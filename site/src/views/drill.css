@@ -27,8 +27,9 @@
 
 .prompt small { color: var(--muted-foreground); font: 500 0.95rem var(--font-sans); letter-spacing: 0; white-space: nowrap }
 
+.help-given { place-self: start center }
+
 .clue {
-  place-self: start center;
   margin: 0.3rem 0.4rem 0;
   padding: 0.25rem 0.7rem;
   border-radius: 0.6rem;
@@ -68,7 +69,7 @@ footer :global(.primary) { flex: 0 100 9rem; margin-left: auto }
 .hint:disabled { pointer-events: none }
 
 /* Its width doesn't follow its label, or it would grow under a double click on No side chain. */
-.pair .show-me { flex: 0 1 10.5em; padding-block: 0; line-height: 1.1; white-space: normal }
+.pair .show-me { flex: 0 1 10.5em; padding-block: 0; line-height: 1.1; white-space: normal; text-wrap: balance }
 
 @media (max-width: 40rem), (max-height: 44rem) {
   .welcome .lead { font-size: 1.05rem }

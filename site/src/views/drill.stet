@@ -126,8 +126,11 @@ view Welcome() {
     <p class="lead">
       "All twenty amino acids share this backbone. They differ only in the branch that grows from it."
     </p>
-    <p class="more">
-      "Build it from memory, with the buttons or by typing C, N, O and S. If you're stuck, press Show me."
+    <p>
+      <span class="more">
+        "Build it from memory, with the buttons or by typing C, N, O and S. "
+      </span>
+      "If you're stuck, press Hint or Show me."
     </p>
     <Icon name={icons.arrow_down}/>
   </div>
@@ -153,12 +156,16 @@ view Prompt(question: Question) {
       if question.cue == :name { " " <small>"{acid.code} · {acid.letter}"</small> }
     </h2>
   </hgroup>
-  if question.head_start is some(given) {
-    <p class="clue">
-      if given > 0 {
-        <b>"{given} of {acid.usual_drawing().side_size()} atoms given. "</b>
-      }
-      {lore.clue(acid)}
-    </p>
-  }
+
+  // This is there before any hint, so that a screen reader says each one.
+  <div class="help-given" aria-live="polite" aria-atomic="true">
+    if question.head_start is some(given) {
+      <p class="clue">
+        if given > 0 {
+          <b>"{given} of {acid.usual_drawing().side_size()} atoms given. "</b>
+        }
+        {lore.clue(acid)}
+      </p>
+    }
+  </div>
 }

@@ -661,6 +661,25 @@ test "a held Enter on Hint is one press, and the keys go to the board once it's 
   expect tab.is_focused(css("#board"))
 }
 
+test "the welcome mentions Hint even on a phone, and makes way for one" {
+  tab = open_tab("/")
+  tab.resize(each(390, 1280), 800)
+  expect tab.screen().contains("If you're stuck, press Hint or Show me.")
+  for _ in 0..2 {
+    tab.click("Hint")
+    expect tab.count(css(".welcome")) == 0
+  }
+}
+
+test "the help mentions Hint, and a screen reader is told of each hint" {
+  tab = open_tab("/")
+  expect tab.texts(css(".seat [aria-live]")).join("") == ""
+  tab.click("Hint")
+  expect tab.texts(css(".seat [aria-live]")) == ["Alanine with an oxygen on the end."]
+  tab.click("How it works")
+  expect tab.is_visible("Hint gives a clue, then half of the atoms, then three quarters.")
+}
+
 test "Name it and Free build have no Hint" {
   tab = open_tab("/")
   expect tab.is_visible("Hint")

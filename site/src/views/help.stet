@@ -19,6 +19,7 @@ pub view Help(on.close) {
           <li>"Pick a bond to double it."</li>
           <li>"To close a ring, drag from one atom to another, or press Ring."</li>
           <li>"Drag from an atom into the open to grow a carbon that way."</li>
+          <li>"Hint gives a clue, then half of the atoms, then three quarters."</li>
           <li>"Enter checks your answer, and then goes on to the next."</li>
         </ul>
         <h3>"What counts"</h3>
@@ -26,6 +27,7 @@ pub view Help(on.close) {
           <li>"Atoms and bonds count, double bonds too. The layout doesn't."</li>
           <li>"Leave out hydrogens and charges."</li>
           <li>"Any equivalent way to draw a ring's double bonds is right."</li>
+          <li>"A hint isn't a miss, but only answers with no help make one known."</li>
         </ul>
         <h3>"Name it"</h3>
         <ul>
