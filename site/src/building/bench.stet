@@ -60,6 +60,8 @@ pub fn Bench.starting_structure(self) -> Structure { @start.sketch.structure }
 // Replaces what's been built with a new start, which Restart then goes back to. It's a step of its
 // own even if the atoms are the same, so that Undo always brings back just what was there.
 pub fn Bench.start_from(edit self, sketch: Sketch) {
+  claim @structure() == sketch.structure and @starting_structure() == sketch.structure
+
   @history.record(@work)
   self = Bench { ..Bench(sketch), history: @history }
 }

@@ -23,6 +23,12 @@ pub spec fn are_same_molecule(a: Structure, b: Structure) -> Bool {
   any partners: List<Int> { is_pairing(a, b, partners) }
 }
 
+pub proof fn is_same_as_itself(a: Structure) {
+  claim are_same_molecule(a, a)
+
+  prove is_pairing(a, a, range_list(0, a.atoms.size))
+}
+
 pub fn are_same(a: Structure, b: Structure) -> Bool {
   claim result == are_same_molecule(a, b)
   claim if result { is_permutation(a.atoms, b.atoms) }

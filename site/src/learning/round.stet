@@ -1,6 +1,6 @@
 // A round of the drill while it's being answered: one board, or two side by side.
 import ../building/bench { Bench, Command }
-import ../chemistry/matching { are_same, are_same_molecule }
+import ../chemistry/matching { are_same, are_same_molecule, is_same_as_itself }
 import ../chemistry/structure { Structure }
 import ../drawing/sketch { Sketch }
 import ./answer { Answer, Question }
@@ -120,6 +120,10 @@ pub fn Round.run(edit self, command: Command) {
     board == @active or identical(attempt, (old @attempts)[board])
   }
 
+  // Nor does it change what was given, so no head start can be made into an answer by Undo.
+  claim @bench().starting_structure() == old @bench().starting_structure()
+    and @attempts[@active].earlier_starts == old @attempts[@active].earlier_starts
+
   // Building never says "no side chain" for the learner, and an atom takes that answer back.
   claim @attempts[@active].is_left_bare
     == (old @attempts[@active].is_left_bare
@@ -150,8 +154,53 @@ pub fn Round.leave_bare(edit self) {
 
 pub fn Round.can_hint(self) -> Bool { next_hint(@attempts[@active].question) is not none }
 
+// Whether each atom and bond of `part` is in that same place in `whole`, which has more atoms.
+spec fn is_unfinished_part(part: Structure, whole: Structure) -> Bool {
+  part.atoms.size < whole.atoms.size and every a in 0..part.atoms.size {
+    part.atoms[a] == whole.atoms[a]
+      and every b in 0..part.atoms.size { part.order(a, b) == whole.order(a, b) }
+  }
+}
+
 // A hint goes into the question, so it counts as help however the board is changed afterward.
 pub fn Round.hint(edit self) {
+  spec before = (old @attempts)[old @active]
+  spec step = next_hint(before.question)
+  spec whole = before.question.acid.usual_drawing()
+
+  // It never changes the other board of a pair.
+  claim @active == old @active and @attempts.size == old @attempts.size
+  claim every board, attempt in @attempts {
+    board == @active or identical(attempt, (old @attempts)[board])
+  }
+
+  // It takes one step, which counts as help. Only a step that gives atoms touches the board.
+  claim @attempts[@active].question.has_help()
+  claim @attempts[@active].question == Question {
+    ..before.question,
+    head_start: if step is none { before.question.head_start } else { step },
+  }
+
+  claim if step is some(given) and given > 0 {
+    now = @attempts[@active]
+    now.bench.structure() == whole.first_atoms(given)
+      and now.bench.starting_structure() == now.bench.structure()
+      and now.earlier_starts == before.earlier_starts + [before.bench.starting_structure()]
+      and not now.is_left_bare
+      and not now.is_checked
+  } else {
+    identical(@attempts[@active], Attempt { ..before, question: @attempts[@active].question })
+  }
+
+  // It gives only atoms that belong where they're put, and never all of them.
+  claim @bench().structure() == before.bench.structure()
+    or is_unfinished_part(@bench().structure(), whole)
+
+  // It never makes an answer, so whatever can be handed in is what the learner had built.
+  claim if @attempts[@active].is_answered() {
+    before.is_answered() and @bench().structure() == before.bench.structure()
+  }
+
   edit attempt = @attempts[@active]
   given = next_hint(attempt.question) else return
   attempt.question.head_start = given
@@ -159,6 +208,7 @@ pub fn Round.hint(edit self) {
     attempt.earlier_starts.push(attempt.bench.starting_structure())
     attempt.bench.start_from(starting_sketch(attempt.question))
     (attempt.is_left_bare, attempt.is_checked) = (false, false)
+    proof is_same_as_itself(attempt.bench.structure())
   }
 
   @is_nudging = false

@@ -154,9 +154,21 @@ fn atoms_to_give(size: Int, misses: Int) -> Int {
 // The head start that a hint would leave a question with, where 0 is the clue alone. It's none if
 // there's nothing left to give.
 pub fn next_hint(question: Question) -> Int? {
+  spec atoms = question.acid.usual_drawing().side_size()
+  claim result == match question.head_start {
+    none => some(0)
+    some(had) => if had < atoms / 2 {
+      some(atoms / 2)
+    } else if had < atoms * 3 / 4 {
+      some(atoms * 3 / 4)
+    } else {
+      none
+    }
+  }
+
   given = question.head_start else return 0
   size = question.acid.usual_drawing().side_size()
-  [1, 2].map(misses => atoms_to_give(size, misses)).first_where(atoms => atoms > given)
+  [1, 2].map(misses => atoms_to_give(size, misses)).first_where(it => it > given)
 }
 
 // Whether a round on `topic` brings `awaited` back. An amino acid comes back in a pair too.
