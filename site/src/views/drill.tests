@@ -1,5 +1,6 @@
 import test_tabs { BrowserTab, css, open_tab, wait }
 import ../chemistry/acids { Acid }
+import ./phone { open_phone, tap_twice }
 
 with test_tabs
 
@@ -324,6 +325,33 @@ test "a double click on a round's button saves just what a single click does" {
   once.click(button)
   twice.double_click(button)
   expect twice.stored(:local, "progress") == once.stored(:local, "progress")
+}
+
+// Both boards are empty, and glycine's is on the right and active.
+fn open_alanine_and_glycine_on_phone(browser: Str = "tab") -> BrowserTab {
+  tab = open_phone(browser: browser)
+  practice(tab, "Glycine", "c")
+  for target in ["Mix-ups", "Practice Alanine and glycine"] { tab.click(target) }
+  tab.tap("Your side chain for Glycine")
+  tab
+}
+
+test "two taps on No side chain within half a second answer only one board of a pair" {
+  (gap, apart) = each((450ms, 0.0), (200ms, 25.0))
+  tab = open_alanine_and_glycine_on_phone()
+  tap_twice(tab, "No side chain", gap, apart: apart)
+  expect marks(tab) == ("", "Checked") and headlines(tab) == []
+  expect tab.texts(css(".seat.active h2")) == ["Alanine Ala · A"]
+  for target in ["Add carbon", "Check"] { tab.tap(target) }
+  expect headlines(tab) == ["Yes, both are right."]
+  tab.click("Mix-ups")
+  expect tab.texts(css(".mix-up .times")) == ["1 mix-up"]
+}
+
+test "a later tap on No side chain answers the other board" {
+  tab = open_alanine_and_glycine_on_phone()
+  tap_twice(tab, "No side chain", each(550ms, 1s))
+  expect headlines(tab) == ["That's glycine, not alanine.", "Yes, that's glycine."]
 }
 
 fn tab_to(tab: BrowserTab, target: Str) {
