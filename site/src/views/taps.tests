@@ -1,0 +1,70 @@
+import test_tabs { BrowserTab, css, wait }
+import ../drawing/point { Point }
+import ./phone { open_phone, tap_at }
+
+with test_tabs
+
+// Where the learner is when they tap.
+type Scene = one_board | built | two_boards | report | naming_one | naming_two | naming_report
+
+fn open_scene(scene: Scene) -> BrowserTab {
+  tab = open_phone()
+  steps: List<Text> = match scene {
+    :one_board => ["The twenty", "Practice Valine"]
+    :built => ["Add carbon", "Add nitrogen"]
+    :two_boards => [
+      "The twenty",
+      "Practice Glycine",
+      "Add carbon",
+      "Check",
+      "Mix-ups",
+      "Practice Alanine and glycine",
+    ]
+    :report => ["Add nitrogen", "Check"]
+    :naming_one | :naming_two => ["Name it"]
+    :naming_report => ["Name it", "Show me"]
+  }
+
+  for target in steps { tab.click(target) }
+  while scene == :naming_two and tab.count(css(".pictures figure")) < 2 {
+    for key in ["w", "enter"] { tab.press(key) }
+  }
+
+  wait(1s)
+  tab
+}
+
+// Each question, clue, mark and verdict that shows, and all that's saved.
+fn shown_and_saved(tab: BrowserTab) -> (List<Text>, Text?) {
+  (tab.texts(css(".seat, .report, #naming")), tab.stored(:local, "progress"))
+}
+
+test "for half a second after a tap has moved things on, another on that button does nothing" {
+  set_time_limit(120s)
+  (scene, button) = each(
+    (Scene.one_board, "Show me"),
+    (:one_board, "Hint"),
+    (:one_board, "No side chain"),
+    (:built, "Check"),
+    (:two_boards, "Show me both"),
+    (:two_boards, "No side chain"),
+    (:report, "Next"),
+    (:naming_one, "Show me"),
+    (:naming_two, "Alanine A"),
+    (:naming_report, "Next"),
+  )
+  tab = open_scene(scene)
+  (box, before) = (tab.bounding_box(button), shown_and_saved(tab))
+
+  // The places are fractions of the button's width and height, and the first is at either end.
+  places = [(each(0.02, 0.98), 0.5), (0.5, 0.02), (0.98, 0.5), (0.02, 0.5), (0.7, 0.98), (0.3, 0.5)]
+  points = places.map(((x, y)) => Point { x: box.x + x * box.width, y: box.y + y * box.height })
+  tap_at(tab, points[0])
+  once = shown_and_saved(tab)
+  expect once != before
+  for point in points[1..] {
+    wait(98ms)
+    tap_at(tab, point)
+    expect shown_and_saved(tab) == once
+  }
+}
