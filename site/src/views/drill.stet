@@ -8,13 +8,11 @@ import ../session
 import ./board { Board, Guidance }
 import ./report { Reports }
 import ./scoreboard { Scoreboard }
+import ./taps
 import ./toolbar { Toolbar }
 
 // In pixels. drill.css calls it 40rem.
 const widest_phone = 640
-
-// In milliseconds. A finger's taps aren't always counted, as a mouse's clicks are.
-const double_tap_time = 500.0
 
 pub view Drill() {
   // A wrong structure is ranked against all twenty, which needs the scoreboard's room.
@@ -31,18 +29,10 @@ pub view Drill() {
 }
 
 view Workbench(round: Round) {
-  var hinted_at: F64? = none
-
   // After a click the keys go back to the board. Someone who tabbed to Hint keeps their place, for
   // as long as it can be pressed.
   fn hint(event: PointerEvent) {
-    is_second_tap =
-      event.touch and @hinted_at is some(time) and event.time_stamp - time < double_tap_time
-    if event.click_count <= 1 and not is_second_tap {
-      session.hint()
-      @hinted_at = event.time_stamp
-    }
-
+    if taps.count_press(event) { session.hint() }
     if event.click_count > 0 or not session.round.can_hint() { Window.focus("board") }
   }
 
@@ -63,7 +53,9 @@ view Workbench(round: Round) {
     <Guidance bench={round.bench()} nudge={nudge(round)}/>
     <Toolbar bench={round.bench()} on.command={session.run(value)}/>
     <footer on.mousedown={if event.target_is_self { event.prevent_default() }}>
-      <button class="ghost show-me" on.click={session.give_up()}>{show_me_label(round)}</button>
+      <button class="ghost show-me" on.click={if taps.count_press(event) { session.give_up() }}>
+        {show_me_label(round)}
+      </button>
       <button
         class="ghost hint"
         disabled={not round.can_hint()}
@@ -76,11 +68,22 @@ view Workbench(round: Round) {
       <button
         class="ghost"
         disabled={round.bench().structure().side_size() > 0}
-        on.click={if event.click_count > 1 { Window.focus("board") } else { session.leave_bare() }}
+        on.click={
+          if taps.count_press(event) { session.leave_bare() } else { Window.focus("board") }
+        }
       >
         "No side chain"
       </button>
-      <button class="primary" on.click={session.check()}>"Check"</button>
+      // A second press of Check answers nothing, but one that lands on Next would skip the report.
+      <button
+        class="primary"
+        on.click={
+          _ = taps.count_press(event)
+          session.check()
+        }
+      >
+        "Check"
+      </button>
     </footer>
   </section>
 }

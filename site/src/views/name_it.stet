@@ -12,6 +12,7 @@ import ./board { bond_name }
 import ./keys { name_keys }
 import ./molecule { Molecule, frame_for, posed_frames }
 import ./report { NamingReports }
+import ./taps
 
 var listener = shortcuts.Listener()
 
@@ -87,14 +88,18 @@ view Question(pictures: List<Picture>, names: List<Acid>) {
       for acid in Acid.all.sorted_by(it => it.label) {
         <button
           disabled={not quiz.choices.has(acid)}
-          on.click={if event.click_count <= 1 { quiz.name(acid) }}
+          on.click={if taps.count_press(event) { quiz.name(acid) }}
         >
           <span>"{acid.label} "</span>
           <b>{acid.letter}</b>
         </button>
       }
     </div>
-    <footer><button class="ghost" on.click={quiz.give_up()}>"Show me"</button></footer>
+    <footer>
+      <button class="ghost" on.click={if taps.count_press(event) { quiz.give_up() }}>
+        "Show me"
+      </button>
+    </footer>
   </div>
 }
 

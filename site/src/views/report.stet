@@ -14,6 +14,7 @@ import ./contrast { Contrast }
 import ./mix_ups { EvenContrast, PairContrast }
 import ./molecule { Molecule, frame_for }
 import ./ranking { Ranking }
+import ./taps
 
 pub view Reports(answers: List<Answer>) {
   <div class="reports">
@@ -68,7 +69,7 @@ view Onward(verdicts: List<Verdict>, on.next) {
       class="primary"
       aria-description={verdicts.map(it => it.headline).join(" ")}
       autofocus
-      on.click={on.next()}
+      on.click={if taps.count_press(event) { on.next() }}
     >
       "Next"
     </button>
