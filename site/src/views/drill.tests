@@ -105,6 +105,45 @@ test "a trade with a wrong bond isn't one atom off, and bonds are blamed before 
   expect headlines(tab) == ["Asparagine's atoms, but not its bonds."]
 }
 
+test "a wrong element in a ring is one atom off, though its own double bond is left single" {
+  tab = open_tab("/")
+  practice(tab, "Histidine", "c c c d n c c r left left left left enter")
+  expect headlines(tab) == ["One atom off histidine."]
+  expect tab.is_visible("Yours has a carbon where histidine has a nitrogen.")
+  expect (tab.texts(css(".built .marked")), tab.texts(css(".real .marked"))) == (["C"], ["N"])
+  expect tab.texts(css(".ranking .name"))[..2].sorted() == ["Histidine", "Lysine"]
+  expect tab.texts(css(".ranking .note"))[..2] == ["1 atom off", "1 atom off"]
+}
+
+test "a wrong element is one atom off whatever its own bonds are, but not if another is wrong" {
+  (label, keys, headline, words) = each(
+    (
+      "Methionine",
+      "c c c c d",
+      "One atom off methionine.",
+      "a carbon where methionine has a sulfur",
+    ),
+    (
+      "Arginine",
+      "c c c n n n left n",
+      "One atom off arginine.",
+      "a nitrogen where arginine has a carbon",
+    ),
+    ("Methionine", "c c d c c", "That isn't methionine.", ""),
+    ("Arginine", "c c c n n left n", "That isn't arginine.", ""),
+    (
+      "Histidine",
+      "c c c n c c r left left left left enter",
+      "Not histidine, but one atom off lysine.",
+      "",
+    ),
+  )
+  tab = open_tab("/")
+  practice(tab, label, keys)
+  expect headlines(tab) == [headline]
+  if words != "" { expect tab.is_visible("Yours has {words}.") }
+}
+
 test "arginine's clue gives its atoms in the order that they're built" {
   tab = open_tab("/")
   for target in ["The twenty", "Practice Arginine", "Show me", "The twenty", "Practice Arginine"] {

@@ -78,6 +78,15 @@ test "an atom that has traded places is one atom off here too" {
   expect tab.texts(css(".marked")) == ["S", "S"] and tab.count(css(".ring-key li")) == 2
 }
 
+test "a wrong element with a wrong bond of its own is one atom off here too" {
+  tab = open_sandbox()
+  for key in ["c", "c", "c", "c", "d"] { tab.press(key) }
+  names = tab.texts(css(".ranking .name"))
+  expect tab.texts(css(".ranking .note"))[names.find("Methionine") else -1] == "1 atom off"
+  tab.click(css(".ranking .name", text: "Methionine"))
+  expect tab.is_visible("Yours has a carbon where methionine has a sulfur.")
+}
+
 const bench_panel = ".workbench"
 
 // The middle of an atom once it has come to rest, in pixels from the corner of the panel.
