@@ -1,5 +1,5 @@
 import ./notation { parse }
-import ./structure { Element }
+import ./structure { Element, backbone_size }
 
 fn shared(built: Str, acid: Acid) -> Int { compare(parse(built), acid).shared.size }
 
@@ -24,6 +24,35 @@ test "the nearest come first: the same, then a slip, then by how much is shared"
 test "a slip is found against whichever ring drawing the learner was using" {
   expect compare(parse("CC1=COC2=CC=CC=C12"), :tryptophan).closeness is :slip(:wrong_element(5, _))
   expect compare(parse("CC1=COC2=C1C=CC=C2"), :tryptophan).closeness is :slip(:wrong_element(5, _))
+}
+
+// Every way for one atom's bonds to be single or double.
+fn with_any_bonds(structure: Structure, atom: Int) -> List<Structure> {
+  var ways: List<Structure> = [structure]
+  for other in structure.neighbors(atom) {
+    ways = ways.flat_map(way => [1, 2].map(order => way.with_order(atom, other, order)))
+  }
+
+  ways
+}
+
+test "any atom of any other element is called that, whichever of its own bonds are double" {
+  acid = each(Acid.all)
+  for real in acid.drawings() {
+    for atom in backbone_size..real.atoms.size {
+      for element in Element.all.filter(it => it != real.atoms[atom]) {
+        changed = real.with_element(atom, element)
+        for built in with_any_bonds(changed, atom) {
+          found = compare(built, acid)
+          expect found.closeness is :slip(:wrong_element(mine, theirs))
+            and (built.atoms[mine], found.real.atoms[theirs]) == (element, real.atoms[atom])
+        }
+
+        // Someone whose bonds are all right is shown the drawing that has them.
+        expect compare(changed, acid).real == real
+      }
+    }
+  }
 }
 
 test "these are all the real side chains that are one atom apart" {

@@ -87,14 +87,21 @@ pub spec fn is_plainly_one_atom_off(a: Structure, b: Structure) -> Bool {
 
 spec fn has_changed_atom(a: Structure, b: Structure) -> Bool {
   any atom in backbone_size..a.atoms.size {
-    any element: Element { are_same_molecule(a.with_element(atom, element), b) }
+    any partner in 0..b.atoms.size { is_changed_atom(a, atom, b, partner) }
   }
 }
 
+// It's of the wrong element, and joined to the right atoms. Its own bonds may be single or double,
+// but every other bond is right.
 spec fn is_changed_atom(a: Structure, atom: Int, b: Structure, partner: Int) -> Bool {
-  backbone_size <= atom < a.atoms.size and b.has_atom(partner) and any partners: List<Int> {
-    is_pairing(a.with_element(atom, b.atoms[partner]), b, partners) and partners[atom] == partner
-  }
+  backbone_size <= atom < a.atoms.size and b.has_atom(partner) and a.atoms[atom] != b.atoms[partner]
+    and any partners: List<Int> {
+      is_pairing(a.with_element(atom, b.atoms[partner]).skeleton(), b.skeleton(), partners)
+        and partners[atom] == partner
+        and every bond in a.bonds {
+          bond.touches(atom) or bond.order == b.order(partners[bond.from], partners[bond.to])
+        }
+    }
 }
 
 spec fn has_spare_atom(larger: Structure, smaller: Structure) -> Bool {
