@@ -57,6 +57,12 @@ pub fn Comparison.percent_shared(self) -> Int {
 // A smaller key is a nearer structure.
 fn Comparison.distance_key(self) -> (Int, Int) { (Int(@closeness.tier()), -@percent_shared()) }
 
+// Of an amino acid's own drawings that are as near, the one with the learner's bonds is nearest.
+fn Comparison.drawing_key(self, built: Structure) -> (Int, Int) {
+  changes = if @closeness is :slip(slip) { slip.bonds_to_change(built, @real) } else { 0 }
+  (Int(@closeness.tier()), changes)
+}
+
 pub fn compare(built: Structure, acid: Acid) -> Comparison {
   claim result.acid == acid
   claim (result.closeness == :same) == is_drawing_of(built, acid)
@@ -78,7 +84,8 @@ pub fn compare(built: Structure, acid: Acid) -> Comparison {
 
   comparisons = acid.drawings().map(drawing => compare_drawing(built, acid, drawing))
   prove every it in comparisons { it.closeness.tier() == drawing_tier(built, it.real) }
-  nearest = comparisons.min_by(it => it.distance_key()) else panic("every amino acid has a drawing")
+  nearest =
+    comparisons.min_by(it => it.drawing_key(built)) else panic("every amino acid has a drawing")
   proof nearest_drawing_decides(built, acid, nearest.real)
   nearest
 }

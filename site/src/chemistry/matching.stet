@@ -91,6 +91,41 @@ fn complete_pairing(a: Structure, b: Structure, chosen: [Int]) -> List<Int>? {
   none
 }
 
+// There's more than one if `b` is symmetric.
+pub fn all_pairings(a: Structure, b: Structure) -> List<List<Int>> {
+  claim every partners: List<Int> { result.has(partners) == is_pairing(a, b, partners) }
+
+  if a.atoms.size != b.atoms.size { return [] }
+  all_completions(a, b, [])
+}
+
+fn all_completions(a: Structure, b: Structure, chosen: [Int]) -> List<List<Int>> {
+  proved require a.atoms.size == b.atoms.size and is_pairing_so_far(a, b, chosen)
+  claim every partners: List<Int> {
+    result.has(partners) == (is_pairing(a, b, partners) and partners.starts_with(chosen))
+  }
+
+  claim terminates
+  decreases a.atoms.size - chosen.size
+
+  if chosen.size == a.atoms.size { return [chosen.list()] }
+  var found = List<List<Int>>()
+  for partner in 0..b.atoms.size {
+    invariant every partners: List<Int> {
+      found.has(partners)
+        == (is_pairing(a, b, partners)
+          and partners.starts_with(chosen)
+          and partners[chosen.size] < partner)
+    }
+
+    if can_be_next(a, b, chosen, partner) {
+      found.append(all_completions(a, b, chosen.list() + [partner]))
+    }
+  }
+
+  found
+}
+
 fn can_be_next(a: Structure, b: Structure, chosen: [Int], partner: Int) -> Bool {
   atom = chosen.size
   if a.atoms[atom] != b.atoms[partner] or (atom < backbone_size and partner != atom) {

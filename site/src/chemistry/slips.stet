@@ -1,5 +1,5 @@
 // Finds the one small mistake that keeps a structure from being a real side chain.
-import ./matching { are_same, are_same_molecule, find_pairing, is_pairing }
+import ./matching { all_pairings, are_same, are_same_molecule, find_pairing, is_pairing }
 import ./structure { Bond, Element, Structure, backbone_size, double, unbonded }
 
 // An `atom` is one of the learner's, and a `real_atom` is one of the real side chain's.
@@ -14,6 +14,13 @@ pub type Slip =
   | traded_atom(atom: Int, real_atom: Int)
 
 pub fn Slip.is_in_bonds(self) -> Bool { self is :double_bonds | :extra_bond(_) | :missing_bond(_) }
+
+// How many bonds have to be doubled or undoubled when this slip is put right.
+pub fn Slip.bonds_to_change(self, built: Structure, real: Structure) -> Int {
+  :wrong_element(atom, real_atom) = self else return 0
+  wrong = fewest_wrong_bonds(built.with_element(atom, real.atoms[real_atom]), real)
+  wrong?.size else panic("the atom is joined to the right ones")
+}
 
 // The two are taken to be different molecules. Where several slips would explain the difference,
 // this returns the smallest.
@@ -94,7 +101,11 @@ spec fn has_changed_atom(a: Structure, b: Structure) -> Bool {
 // It's of the wrong element, and joined to the right atoms. Its own bonds may be single or double,
 // but every other bond is right.
 spec fn is_changed_atom(a: Structure, atom: Int, b: Structure, partner: Int) -> Bool {
-  backbone_size <= atom < a.atoms.size and b.has_atom(partner) and a.atoms[atom] != b.atoms[partner]
+  opaque
+
+  backbone_size <= atom < a.atoms.size
+    and b.has_atom(partner)
+    and a.atoms[atom] != b.atoms[partner]
     and any partners: List<Int> {
       is_pairing(a.with_element(atom, b.atoms[partner]).skeleton(), b.skeleton(), partners)
         and partners[atom] == partner
@@ -190,15 +201,41 @@ fn changed_atom(a: Structure, b: Structure) -> (Int, Int)? {
   claim (result is not none) == has_changed_atom(a, b)
   claim if result is some((atom, partner)) { is_changed_atom(a, atom, b, partner) }
 
+  if a.atoms.size != b.atoms.size { return none }
   for atom in backbone_size..a.atoms.size {
     for element in Element.all {
-      if find_pairing(a.with_element(atom, element), b) is some(partners) {
-        return (atom, partners[atom])
-      }
+      if partner_as(element, a, atom, b) is some(partner) { return (atom, partner) }
     }
   }
 
   none
+}
+
+// Returns the atom of `b` that `atom` stands for, if it should have been of this other element.
+fn partner_as(element: Element, a: Structure, atom: Int, b: Structure) -> Int? {
+  require backbone_size <= atom < a.atoms.size
+  claim if result is some(partner) { is_changed_atom(a, atom, b, partner) }
+  claim if result is none {
+    every partner in 0..b.atoms.size {
+      b.atoms[partner] != element or not is_changed_atom(a, atom, b, partner)
+    }
+  }
+
+  if element == a.atoms[atom] { return none }
+  pairings = all_pairings(a.with_element(atom, element).skeleton(), b.skeleton())
+  partners = try pairings.first_where(it => wrong_bonds(a, b, it).all(bond => bond.touches(atom)))
+  partners[atom]
+}
+
+// It's none unless the two have the same atoms and connections.
+fn fewest_wrong_bonds(a: Structure, b: Structure) -> List<Bond>? {
+  pairings = all_pairings(a.skeleton(), b.skeleton())
+  pairings.map(partners => wrong_bonds(a, b, partners)).min_by(bonds => bonds.size)
+}
+
+// The bonds of `a` that are double where their partners' is single, or the other way round.
+fn wrong_bonds(a: Structure, b: Structure, partners: [Int]) -> List<Bond> {
+  a.bonds.filter(bond => bond.order != b.order(partners[bond.from], partners[bond.to]))
 }
 
 fn spare_atom(larger: Structure, smaller: Structure) -> Int? {

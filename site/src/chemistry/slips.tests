@@ -59,7 +59,7 @@ test "a structure with a wrong or extra atom isn't blamed on its bonds" {
   // Each of these has a ring that's wrongly open or closed, or a lost double bond, as well.
   expect slip("CCN", :proline) is none and slip("CCCC", :proline) is none
   expect slip("C1CO1", :valine) is none
-  expect slip("CC(N)O", :aspartate) == :misplaced_atom(4, 4)
+  expect slip("CC(N)O", :aspartate) == :wrong_element(4, 4)
 }
 
 // The rest make each mistake that README.md calls one atom off, everywhere that it can be made.
