@@ -1,6 +1,8 @@
 import ./acids { Acid }
 import ./comparison { compare }
+import ./identity { is_exactly }
 import ./notation { parse }
+import ./structure { single }
 
 fn difference(built: Str, acid: Acid) -> Difference {
   describe(parse(built), compare(parse(built), acid))
@@ -49,6 +51,38 @@ test "a larger difference lists the atoms of each, and marks those that aren't s
   expect words("", :valine) == "Yours has no side chain, while valine has 3 carbons."
   expect words("CSC=C", :methionine)
     == "Both have 3 carbons and 1 sulfur, but they're bonded differently."
+}
+
+// Every way for a side chain's bonds to be single or double, with its atoms in the same order.
+fn every_doubling(acid: Acid) -> List<Structure> {
+  var ways: List<Structure> = [acid.usual_drawing()]
+  for bond in acid.usual_drawing().bonds {
+    ways = ways.flat_map(way => [single, double].map(it => way.with_order(bond.from, bond.to, it)))
+  }
+
+  ways
+}
+
+test "changing just the marked double bonds makes it right, and no fewer changes would" {
+  set_time_limit(120s)
+  acid = each(Acid.all)
+  ways = every_doubling(acid)
+  accepted = ways.filter(way => is_exactly(way, acid))
+  for built in ways.filter(way => not accepted.has(way)) {
+    marked = describe(built, compare(built, acid))
+    (red, green) = (marked.built.bonds, marked.real.bonds)
+    expect marked.built.atoms == [] and marked.real.atoms == []
+    expect red.all(bond => built.bonds.has(bond) and bond.order == double)
+    expect green.all(bond => built.order(bond.from, bond.to) == single and bond.order == double)
+
+    var changed = copy built
+    for bond in red { changed.set_order(bond.from, bond.to, single) }
+    for bond in green { changed.set_order(bond.from, bond.to, double) }
+    expect is_exactly(changed, acid)
+
+    needed = accepted.map(right => built.bonds.count(bond => not right.bonds.has(bond)))
+    expect needed.min() == red.size + green.size
+  }
 }
 
 test "any drawing beside any other amino acid has a difference to mark" {
