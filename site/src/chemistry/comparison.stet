@@ -5,6 +5,7 @@ import ./matching { are_same, are_same_molecule }
 import ./overlap { Match, shared_atoms }
 import ./slips {
   Slip, explains, find_slip, is_off_in_bonds, is_one_atom_off, is_plainly_one_atom_off,
+  needs_at_least, no_flips_beat_every_pairing,
 }
 import ./structure { Structure }
 
@@ -59,6 +60,9 @@ fn Comparison.distance_key(self) -> (Int, Int) { (Int(@closeness.tier()), -@perc
 
 // Of an amino acid's own drawings that are as near, the one with the learner's bonds is nearest.
 fn Comparison.drawing_key(self, built: Structure) -> (Int, Int) {
+  claim result.0 == Int(@closeness.tier())
+  claim if @closeness is :slip(:double_bonds(wrong)) { result.1 == wrong.size }
+
   changes = if @closeness is :slip(slip) { slip.bonds_to_change(built, @real) } else { 0 }
   (Int(@closeness.tier()), changes)
 }
@@ -82,12 +86,42 @@ pub fn compare(built: Structure, acid: Acid) -> Comparison {
   claim if result.closeness is :slip(slip) { explains(slip, built, result.real) }
   claim if result.closeness.tier() == :bonds_off { is_permutation(built.atoms, result.real.atoms) }
 
+  // Nobody is told to change more double bonds than any of the accepted drawings would need.
+  claim if result.closeness is :slip(:double_bonds(wrong)) {
+    every real in acid.drawings() { needs_at_least(wrong.size, built, real) }
+  }
+
   comparisons = acid.drawings().map(drawing => compare_drawing(built, acid, drawing))
   prove every it in comparisons { it.closeness.tier() == drawing_tier(built, it.real) }
   nearest =
     comparisons.min_by(it => it.drawing_key(built)) else panic("every amino acid has a drawing")
   proof nearest_drawing_decides(built, acid, nearest.real)
+  prove every it in comparisons {
+    if nearest.closeness is :slip(:double_bonds(wrong)) {
+      needs_at_least(wrong.size, built, it.real)
+    }
+  } by {
+    nearest_needs_fewest(built, nearest, it)
+  }
+
   nearest
+}
+
+proof fn nearest_needs_fewest(built: Structure, nearest: Comparison, other: Comparison) {
+  require if other.closeness is :slip(slip) { explains(slip, built, other.real) }
+  require if are_same_molecule(built.skeleton(), other.real.skeleton()) {
+    other.closeness is :same | :slip(:double_bonds(_))
+  }
+
+  require nearest.drawing_key(built) <= other.drawing_key(built)
+  claim if nearest.closeness is :slip(:double_bonds(wrong)) {
+    needs_at_least(wrong.size, built, other.real)
+  }
+
+  if nearest.closeness is :slip(:double_bonds(wrong))
+      and not are_same_molecule(built.skeleton(), other.real.skeleton()) {
+    no_flips_beat_every_pairing(built, other.real, wrong.size)
+  }
 }
 
 proof fn nearest_drawing_decides(built: Structure, acid: Acid, nearest: Structure) {
@@ -111,6 +145,9 @@ spec fn drawing_tier(built: Structure, real: Structure) -> Tier {
 fn compare_drawing(built: Structure, acid: Acid, real: Structure) -> Comparison {
   claim result.real == real and result.closeness.tier() == drawing_tier(built, real)
   claim if result.closeness is :slip(slip) { explains(slip, built, result.real) }
+  claim if are_same_molecule(built.skeleton(), real.skeleton()) {
+    result.closeness is :same | :slip(:double_bonds(_))
+  }
 
   closeness: Closeness = if are_same(built, real) {
     :same

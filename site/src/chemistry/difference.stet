@@ -6,6 +6,7 @@ import ./structure { Bond, Element, Structure, backbone_size, double }
 // The atoms and bonds to draw attention to.
 pub data Marks { atoms: List<Int> = [], bonds: List<Bond> = [] }
 
+// If only double bonds are wrong, `real` marks the built structure once those have been put right.
 pub data Difference { words: Text, built: Marks = Marks {}, real: Marks = Marks {} }
 
 // `subject` is what to call the built structure at the start of a sentence, such as "Yours".
@@ -25,7 +26,7 @@ fn describe_slip(
   name: Str,
 ) -> Difference {
   match slip {
-    :double_bonds => describe_double_bonds(built, real, subject, name)
+    :double_bonds(wrong) => describe_double_bonds(built, real, wrong, subject, name)
     :extra_bond(bond) => Difference {
       words: "{subject} closes a ring that {name} doesn't have.",
       built: Marks { bonds: [bond] },
@@ -62,7 +63,13 @@ fn describe_slip(
   }
 }
 
-fn describe_double_bonds(built: Structure, real: Structure, subject: Str, name: Str) -> Difference {
+fn describe_double_bonds(
+  built: Structure,
+  real: Structure,
+  wrong: [Bond],
+  subject: Str,
+  name: Str,
+) -> Difference {
   mine = built.bonds.filter(bond => bond.order == double)
   theirs = real.bonds.filter(bond => bond.order == double)
   words = if mine.size == theirs.size {
@@ -72,7 +79,9 @@ fn describe_double_bonds(built: Structure, real: Structure, subject: Str, name: 
     "{subject} has {name}'s atoms, but with {count} where there should be {theirs.size}."
   }
 
-  Difference { words, built: Marks { bonds: mine }, real: Marks { bonds: theirs } }
+  extra = wrong.filter(bond => bond.order == double)
+  lacking = wrong.filter(bond => bond.order != double).map(bond => Bond { ..bond, order: double })
+  Difference { words, built: Marks { bonds: extra }, real: Marks { bonds: lacking } }
 }
 
 fn describe_overlap(built: Structure, comparison: Comparison, subject: Str) -> Difference {

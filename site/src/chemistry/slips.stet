@@ -3,8 +3,9 @@ import ./matching { all_pairings, are_same, are_same_molecule, find_pairing, is_
 import ./structure { Bond, Element, Structure, backbone_size, double, unbonded }
 
 // An `atom` is one of the learner's, and a `real_atom` is one of the real side chain's.
+// `wrong` has the learner's bonds that need doubling or undoubling.
 pub type Slip =
-  | double_bonds
+  | double_bonds(wrong: List<Bond>)
   | extra_bond(bond: Bond)
   | missing_bond(real_bond: Bond)
   | wrong_element(atom: Int, real_atom: Int)
@@ -13,13 +14,18 @@ pub type Slip =
   | misplaced_atom(atom: Int, real_atom: Int)
   | traded_atom(atom: Int, real_atom: Int)
 
-pub fn Slip.is_in_bonds(self) -> Bool { self is :double_bonds | :extra_bond(_) | :missing_bond(_) }
+pub fn Slip.is_in_bonds(self) -> Bool {
+  self is :double_bonds(_) | :extra_bond(_) | :missing_bond(_)
+}
 
 // How many bonds have to be doubled or undoubled when this slip is put right.
 pub fn Slip.bonds_to_change(self, built: Structure, real: Structure) -> Int {
-  :wrong_element(atom, real_atom) = self else return 0
-  wrong = fewest_wrong_bonds(built.with_element(atom, real.atoms[real_atom]), real)
-  wrong?.size else panic("the atom is joined to the right ones")
+  match self {
+    :double_bonds(wrong) => wrong.size
+    :wrong_element(atom, real_atom) =>
+      fewest_wrong_bonds(built.with_element(atom, real.atoms[real_atom]), real).size
+    else => 0
+  }
 }
 
 // The two are taken to be different molecules. Where several slips would explain the difference,
@@ -38,11 +44,15 @@ pub fn find_slip(built: Structure, real: Structure) -> Slip? {
   // fault.
   claim (result is some(slip) and slip.is_in_bonds()) == is_off_in_bonds(built, real)
   claim if result is some(slip) { explains(slip, built, real) }
+  claim (result is some(:double_bonds(_))) == are_same_molecule(built.skeleton(), real.skeleton())
 
   // Nobody who has a wrong atom, or one too many or too few, is sent to look at their bonds.
   claim if result is some(slip) and slip.is_in_bonds() { is_permutation(built.atoms, real.atoms) }
 
-  if are_same(built.skeleton(), real.skeleton()) { return :double_bonds }
+  if are_same(built.skeleton(), real.skeleton()) {
+    return :double_bonds(fewest_wrong_bonds(built, real))
+  }
+
   if spare_bond(built, real) is some(bond) { return :extra_bond(bond) }
   if spare_bond(real, built) is some(bond) { return :missing_bond(bond) }
   if changed_atom(built, real) is some((atom, partner)) { return :wrong_element(atom, partner) }
@@ -58,7 +68,9 @@ pub spec fn explains(slip: Slip, built: Structure, real: Structure) -> Bool {
   opaque
 
   match slip {
-    :double_bonds => are_same_molecule(built.skeleton(), real.skeleton())
+    :double_bonds(wrong) => are_same_molecule(built.skeleton(), real.skeleton())
+      and are_same_molecule(built.with_flipped(wrong), real)
+      and needs_at_least(wrong.size, built, real)
     :extra_bond(bond) => is_spare_bond(built, bond, real)
     :missing_bond(bond) => is_spare_bond(real, bond, built)
     :wrong_element(atom, real_atom) => is_changed_atom(built, atom, real, real_atom)
@@ -66,6 +78,17 @@ pub spec fn explains(slip: Slip, built: Structure, real: Structure) -> Bool {
     :missing_atom(atom) => is_spare_atom(real, atom, built)
     :misplaced_atom(atom, real_atom) => is_moved_atom(built, atom, real, real_atom)
     :traded_atom(atom, real_atom) => is_traded_atom(built, atom, real, real_atom)
+  }
+}
+
+// No way of doubling and undoubling fewer of its bonds than this would make `built` right.
+pub spec fn needs_at_least(changes: Int, built: Structure, real: Structure) -> Bool {
+  opaque
+
+  every flipped: List<Bond> {
+    if are_same_molecule(built.with_flipped(flipped), real) {
+      changes <= built.bonds.count(bond => flipped.has(bond))
+    }
   }
 }
 
@@ -110,7 +133,9 @@ spec fn is_changed_atom(a: Structure, atom: Int, b: Structure, partner: Int) -> 
       is_pairing(a.with_element(atom, b.atoms[partner]).skeleton(), b.skeleton(), partners)
         and partners[atom] == partner
         and every bond in a.bonds {
-          bond.touches(atom) or bond.order == b.order(partners[bond.from], partners[bond.to])
+          bond.from == atom
+            or bond.to == atom
+            or bond.order == b.order(partners[bond.from], partners[bond.to])
         }
     }
 }
@@ -227,14 +252,61 @@ fn partner_as(element: Element, a: Structure, atom: Int, b: Structure) -> Int? {
   partners[atom]
 }
 
-// It's none unless the two have the same atoms and connections.
-fn fewest_wrong_bonds(a: Structure, b: Structure) -> List<Bond>? {
+// The two have the same atoms and connections. If they can be paired off in several ways, as a ring
+// of six can, this takes the way that leaves the most bonds right.
+fn fewest_wrong_bonds(a: Structure, b: Structure) -> List<Bond> {
+  claim are_same_molecule(a.with_flipped(result), b) and needs_at_least(result.size, a, b)
+
   pairings = all_pairings(a.skeleton(), b.skeleton())
-  pairings.map(partners => wrong_bonds(a, b, partners)).min_by(bonds => bonds.size)
+  best = pairings.min_by(it => wrong_bonds(a, b, it).size) else panic("they have one skeleton")
+  wrong = wrong_bonds(a, b, best)
+  proof flipping_wrong_bonds_mends(a, b, best)
+  proof no_flips_beat_every_pairing(a, b, wrong.size)
+  wrong
+}
+
+proof fn flipping_wrong_bonds_mends(a: Structure, b: Structure, partners: [Int]) {
+  require is_pairing(a.skeleton(), b.skeleton(), partners)
+  claim are_same_molecule(a.with_flipped(wrong_bonds(a, b, partners)), b)
+
+  prove is_pairing(a.with_flipped(wrong_bonds(a, b, partners)), b, partners)
+}
+
+pub proof fn no_flips_beat_every_pairing(a: Structure, b: Structure, changes: Int) {
+  require every partners: List<Int> {
+    if is_pairing(a.skeleton(), b.skeleton(), partners) {
+      changes <= wrong_bonds(a, b, partners).size
+    }
+  }
+
+  claim needs_at_least(changes, a, b)
+
+  prove every flipped: List<Bond> {
+    every partners: List<Int> {
+      if is_pairing(a.with_flipped(flipped), b, partners) {
+        changes <= a.bonds.count(bond => flipped.has(bond))
+      }
+    }
+  } by {
+    flips_are_the_wrong_bonds(a, b, flipped, partners)
+  }
+}
+
+proof fn flips_are_the_wrong_bonds(a: Structure, b: Structure, flipped: [Bond], partners: [Int]) {
+  require is_pairing(a.with_flipped(flipped), b, partners)
+  claim is_pairing(a.skeleton(), b.skeleton(), partners)
+  claim wrong_bonds(a, b, partners).size == a.bonds.count(bond => flipped.has(bond))
+
+  prove every bond in a.bonds {
+    flipped.has(bond) == (bond.order != b.order(partners[bond.from], partners[bond.to]))
+  }
 }
 
 // The bonds of `a` that are double where their partners' is single, or the other way round.
 fn wrong_bonds(a: Structure, b: Structure, partners: [Int]) -> List<Bond> {
+  require partners.size == a.atoms.size
+  claim never panics
+
   a.bonds.filter(bond => bond.order != b.order(partners[bond.from], partners[bond.to]))
 }
 

@@ -25,9 +25,9 @@ test "an atom in the wrong place is found" {
 }
 
 test "a mistake in the bonds alone isn't blamed on an atom" {
-  expect slip("CC(O)O", :aspartate) == :double_bonds
-  expect slip("CC(=N)O", :asparagine) == :double_bonds
-  expect slip("CC1CCCCC1", :phenylalanine) == :double_bonds
+  expect slip("CC(O)O", :aspartate) is some(:double_bonds(_))
+  expect slip("CC(=N)O", :asparagine) is some(:double_bonds(_))
+  expect slip("CC1CCCCC1", :phenylalanine) is some(:double_bonds(_))
   expect slip("CCC", :proline) == :missing_bond(Bond { from: 1, to: 4, order: 1 })
   expect slip("C1CC1", :valine) is some(:extra_bond(_))
 }

@@ -122,6 +122,26 @@ pub fn Structure.with_order(self, a: Int, b: Int, order: Int) -> Structure {
   changed
 }
 
+// Each of these bonds goes from single to double, or from double to single.
+pub fn Structure.with_flipped(self, flipped: [Bond]) -> Structure {
+  claim result.atoms == @atoms
+  claim every a: Int {
+    every b: Int {
+      bond = Bond { from: min(a, b), to: max(a, b), order: @order(a, b) }
+      is_flipped = bond.order != unbonded and flipped.has(bond)
+      result.order(a, b) == if is_flipped { single + double - bond.order } else { bond.order }
+    }
+  }
+
+  bonds = @bonds.map(bond => if flipped.has(bond) {
+    Bond { ..bond, order: single + double - bond.order }
+  } else {
+    bond
+  })
+
+  Structure { atoms: @atoms, bonds }
+}
+
 // The same connections, with every bond made single.
 pub fn Structure.skeleton(self) -> Structure {
   claim result.atoms == @atoms

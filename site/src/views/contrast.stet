@@ -13,7 +13,7 @@ pub view Contrast(
   subject: Str = "Yours",
   is_even: Bool = false,
 ) {
-  live real = Sketch.tidy(comparison.real)
+  live real = real_sketch(sketch, comparison)
   live frame = frame_for([sketch, @real])
   live difference = describe(sketch.structure, comparison, subject: subject)
 
@@ -34,6 +34,13 @@ pub view Contrast(
     <p class="difference">{@difference.words}</p>
     if not is_even { <RingKey difference={@difference}/> }
   </div>
+}
+
+// If only double bonds are wrong, the real one is laid out as the learner's is. Otherwise a ring
+// could be drawn the other way round, with its green bond where theirs should stay single.
+fn real_sketch(sketch: Sketch, comparison: Comparison) -> Sketch {
+  :slip(:double_bonds(wrong)) = comparison.closeness else return Sketch.tidy(comparison.real)
+  Sketch { ..sketch, structure: sketch.structure.with_flipped(wrong) }
 }
 
 // It has just the colors that are in the picture.
