@@ -1,6 +1,7 @@
 import test_tabs { BrowserTab, css, open_tab, wait }
 import ../chemistry/acids { Acid }
-import ./phone { middle, open_phone, tap_twice }
+import ../drawing/point { Point }
+import ./phone { middle, open_phone, tap_at, tap_twice }
 
 with test_tabs
 
@@ -558,6 +559,30 @@ test "a change takes a check back even if it's undone, but a pick or a refused e
   tab.click("Show me both")
   expect headlines(tab) == ["Here are serine and cysteine."]
   expect recorded(tab) == (["C", "S"], ["Coming back", "1 mix-up"])
+}
+
+// Checks serine's board of a pair, and then touches it `left` pixels left of its carbon's middle.
+fn touch_checked_serine(left: F64, slide: F64) -> BrowserTab {
+  tab = open_phone()
+  for keys in ["c s", "c"] { _ = answer(tab, keys) }
+  for target in ["Add oxygen", "Check"] { tab.tap(target) }
+  wait(1s)
+  carbon = middle(tab.bounding_box("Carbon 1"))
+  tap_at(tab, Point { ..carbon, x: carbon.x - left }, dx: -slide)
+  tab
+}
+
+test "a tap that slips at an atom's edge picks it, and leaves its board checked" {
+  (left, slide) = each((21.0, 0.0), (21.0, 2.0), (14.0, 8.0))
+  tab = touch_checked_serine(left, slide)
+  expect (built(tab), marks(tab)) == ("CO", ("Checked", ""))
+  expect tab.attribute(css(".selected"), "aria-label") == "Carbon 1"
+  expect tab.is_visible("Show me the other")
+}
+
+test "a longer drag grows a carbon, and takes the check back" {
+  tab = touch_checked_serine(0.0, 40.0)
+  expect (built(tab), marks(tab)) == ("COC", ("", ""))
 }
 
 test "No side chain checks a board too" {

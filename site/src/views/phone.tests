@@ -15,10 +15,13 @@ pub fn middle(box: BoundingBox) -> Point {
   Point { x: box.x + box.width / 2.0, y: box.y + box.height / 2.0 }
 }
 
-// `point` is in pixels from the window's corner, as a bounding box is.
-pub fn tap_at(tab: BrowserTab, point: Point) {
+// `point` is in pixels from the window's corner, as a bounding box is. The finger slides by `dx`
+// and `dy` before it lifts.
+pub fn tap_at(tab: BrowserTab, point: Point, dx: F64 = 0.0, dy: F64 = 0.0) {
   page = tab.bounding_box(css("html"))
-  tab.finger_down(css("html"), point.x - page.x, point.y - page.y)
+  (x, y) = (point.x - page.x, point.y - page.y)
+  tab.finger_down(css("html"), x, y)
+  if (dx, dy) != (0.0, 0.0) { tab.finger_move(css("html"), x + dx, y + dy) }
   tab.finger_up()
 }
 
