@@ -1,4 +1,5 @@
 import test_tabs { BrowserTab, css, open_tab, wait }
+import ./phone { middle, open_phone, tap_at }
 
 with test_tabs
 
@@ -74,4 +75,69 @@ test "on a phone, two atoms that are dragged out sideways are still 24 pixels ac
   expect least_atom_width(tab) >= 24.0
   (first, second) = (tab.bounding_box("Carbon 1"), tab.bounding_box("Carbon 2"))
   expect (second.y - first.y).abs() < 1.0 and (second.x - first.x) * dx > 0.0
+}
+
+// Builds three carbons afresh, and presses `beside` pixels from the middle of `target`. Returns the
+// atoms and bonds that there then are, and which atom is picked.
+fn after_press(tab: BrowserTab, is_touch: Bool, target: Str, beside: Point, slide: Point) -> Text {
+  if tab.is_enabled("Restart") { tab.click("Restart") }
+  for _ in 0..3 { tab.press("c") }
+  wait(1s)
+  center = middle(tab.bounding_box(target))
+  (x, y) = (center.x + beside.x, center.y + beside.y)
+  if is_touch {
+    tap_at(tab, Point { x, y }, dx: slide.x, dy: slide.y)
+  } else {
+    tab.point_at(css("html"), x, y)
+    tab.pointer_down()
+    tab.point_at(css("html"), x + slide.x, y + slide.y)
+    tab.pointer_up()
+  }
+
+  (bonds, doubles) = (tab.count(css(".stick")), tab.count(css(".double")))
+  picked = tab.attribute(css(".selected"), "aria-label") else "none"
+  "{tab.count(css(".ball"))} atoms, {bonds} bonds, {doubles} double, {picked}"
+}
+
+const first_bond = "Single bond from Alpha carbon to Carbon 1"
+
+fn open_free_build() -> BrowserTab {
+  tab = open_phone()
+  tab.set_reduced_motion(true)
+  tab.set_frame_rate(4)
+  tab.click("Free build")
+  tab
+}
+
+// Here an atom's glow is 28 pixels from its middle to its rim, and a bond is 29 pixels wide.
+test "a press that stays within 10 pixels does just what a still one does" {
+  set_time_limit(120s)
+  is_touch = each(true, false)
+  (target, x, y) = each(
+    ("Carbon 1", -26.0, 0.0),
+    ("Carbon 1", -32.0, 0.0),
+    ("Carbon 1", 0.0, 26.0),
+    (first_bond, 0.0, 0.0),
+    (first_bond, 12.0, 0.0),
+    (first_bond, 20.0, 0.0),
+  )
+  tab = open_free_build()
+  still = after_press(tab, is_touch, target, Point { x, y }, Point { x: 0.0, y: 0.0 })
+  expect still.starts_with("5 atoms, 3 bonds")
+  for (dx, dy) in [(-1.0, 0.0), (-10.0, 0.0), (8.0, 6.0), (0.0, -10.0), (0.0, 7.0)] {
+    expect after_press(tab, is_touch, target, Point { x, y }, Point { x: dx, y: dy }) == still
+  }
+}
+
+test "a longer drag grows a carbon from an atom's edge, and does nothing from a bond" {
+  set_time_limit(120s)
+  (tab, is_touch) = (open_free_build(), each(true, false))
+  for (target, x, dx, after) in [
+    ("Carbon 1", -26.0, 0.0, "5 atoms, 3 bonds, 0 double, Carbon 1"),
+    ("Carbon 1", -26.0, -11.0, "6 atoms, 4 bonds, 0 double, Carbon 4"),
+    (first_bond, 0.0, 0.0, "5 atoms, 3 bonds, 1 double, Carbon 3"),
+    (first_bond, 0.0, 60.0, "5 atoms, 3 bonds, 0 double, Carbon 3"),
+  ] {
+    expect after_press(tab, is_touch, target, Point { x, y: 0.0 }, Point { x: dx, y: 0.0 }) == after
+  }
 }
