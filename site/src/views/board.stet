@@ -1,7 +1,7 @@
 // The board that a side chain is built on.
 import widgets/shortcuts
 import ../building/bench { Bench, Command }
-import ../building/drag { Drag }
+import ../building/drag { Drag, Held }
 import ../building/edits { spot_for }
 import ../chemistry/structure { Bond, Structure, alpha_carbon, backbone_nitrogen, double }
 import ../drawing/camera { Camera, stage_height, stage_width }
@@ -23,32 +23,35 @@ pub view Board(
   var listener = shortcuts.Listener()
   var drag: Drag? = none
 
-  // The browser ends a drag with a click on the atom that it began at, which isn't meant as a pick.
+  // The browser ends a drag with a click on the part that it began at, which isn't meant as a tap.
   var ignores_click = false
 
   live sketch = bench.sketch()
   live camera = Camera.showing(@sketch.points, is_close_up: is_close_up)
 
-  fn hold(atom: Int, event: PointerEvent) {
+  fn hold(held: Held, event: PointerEvent) {
     @ignores_click = false
-    if event.button == 0 { @drag = Drag(@sketch, atom, event.id) }
+    if event.button == 0 { @drag = Drag(@sketch, held, event.id, pixel_of(event)) }
   }
 
   fn follow(event: PointerEvent) {
     point = @camera.point_under(Point { x: event.x, y: event.y }, event.width, event.height)
-    if edit @drag is some(drag) and drag.pointer == event.id { drag.move_to(point) }
+    if edit @drag is some(drag) and drag.pointer == event.id {
+      drag.move_to(point, pixel_of(event))
+    }
   }
 
   fn release(event: PointerEvent) {
     if @drag is some(drag) and drag.pointer == event.id {
-      @ignores_click = drag.has_left
-      if drag.command(@sketch) is some(command) { on.command(command) }
+      slipped = if event.touch { drag.unclicked_tap(@sketch) } else { none }
+      @ignores_click = drag.has_left or slipped is not none
+      if (slipped else drag.command(@sketch)) is some(command) { on.command(command) }
       @drag = none
     }
   }
 
-  fn pick(atom: Int) {
-    if not replace(edit @ignores_click, false) { on.command(:pick(atom)) }
+  fn click(held: Held) {
+    if not replace(edit @ignores_click, false) { on.command(held.tap()) }
   }
 
   fn press(event: KeyEvent) {
@@ -97,7 +100,9 @@ pub view Board(
           role="button"
           tabindex="-1"
           aria-label={bond_name(@sketch.structure, bond)}
-          on.click={on.command(:bond(bond.from, bond.to))}
+          on.pointerdown={hold(:bond(bond.from, bond.to), event)}
+          on.pointermove={}
+          on.click={click(:bond(bond.from, bond.to))}
           on.keydown.space.prevent={on.command(:bond(bond.from, bond.to))}
         />
       }
@@ -111,15 +116,17 @@ pub view Board(
           role="button"
           tabindex="-1"
           aria-label={atom_name(@sketch.structure, atom)}
-          on.pointerdown={hold(atom, event)}
+          on.pointerdown={hold(:atom(atom), event)}
           on.pointermove={}
-          on.click={pick(atom)}
+          on.click={click(:atom(atom))}
           on.keydown.space.prevent={on.command(:pick(atom))}
         />
       }
     </g>
   </svg>
 }
+
+fn pixel_of(event: PointerEvent) -> Point { Point { x: event.client_x, y: event.client_y } }
 
 // Shows what letting go of a drag would do.
 view Preview(sketch: Sketch, command: Command) {
