@@ -780,6 +780,30 @@ test "on a phone no button is cut off, alone or in a pair" {
   expect_buttons_whole(tab, ["Show me the other", "Hint", "No side chain", "Check"], 800.0)
 }
 
+// Each of the round's 14 buttons is wholly in the window, and clear of the others and of the row
+// with Check, which stays at the window's foot and covers whatever is under it.
+fn expect_buttons_uncovered(tab: BrowserTab, height: Int) {
+  (tools, row) = (tab.bounding_boxes(css(".tool")), tab.bounding_box(css(".workbench footer")))
+  buttons = tools + tab.bounding_boxes(css(".workbench footer button"))
+  expect buttons.size == 14 and tab.bounding_box(css("html")).y == 0.0
+  expect tools.all(tool => tool.y + tool.height <= row.y)
+  for at, box in buttons {
+    expect 0.0 <= box.x and box.x + box.width <= 390.0
+    expect 0.0 <= box.y and box.y + box.height <= F64(height)
+    expect not buttons[..at].any(other => other.overlaps(box))
+  }
+}
+
+test "on a touch phone every button is whole and uncovered, alone and in a pair with clues" {
+  height = each(800, 844)
+  tab = open_phone(height: height)
+  expect_buttons_uncovered(tab, height)
+  practice(tab, "Arginine", "c c c c n")
+  for target in ["Mix-ups", "Practice Lysine and arginine", "Hint"] { tab.click(target) }
+  expect clues(tab).size == 2
+  expect_buttons_uncovered(tab, height)
+}
+
 test "a held Enter on Hint is one press, and the keys go to the board once it's disabled" {
   tab = open_tab("/")
   tab_to(tab, "Hint")
