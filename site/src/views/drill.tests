@@ -804,6 +804,31 @@ test "on a touch phone every button is whole and uncovered, alone and in a pair 
   expect_buttons_uncovered(tab, height)
 }
 
+// These ten pairs have every name and every clue between them.
+test "on a touch phone no question, clue or message covers a button, or shrinks a pair's atoms" {
+  set_time_limit(120s)
+  (height, asking) = each((800, "Names"), (800, "Letters"), (932, "Names"))
+  tab = open_phone(height: height)
+  tab.set_reduced_motion(true)
+  tab.click(asking)
+  [first, second] = Acid.all[2 * each(0..10)..][..2] else panic("there are twenty")
+  for target in ["The twenty", "Practice {second.label}", "Hint"] { tab.click(target) }
+  expect_buttons_uncovered(tab, height)
+  type_keys(tab, "{keys_for(first.letter)} enter")
+  for target in ["Mix-ups", "Practice {first.label} and {second.name}", "Hint"] {
+    tab.click(target)
+  }
+
+  // This asks too much of an oxygen, which gets the longest message.
+  type_keys(tab, "o d c")
+  expect clues(tab).size == 2 and tab.count(css(".refused")) == 1
+  expect_buttons_uncovered(tab, height)
+  expect tab.bounding_boxes(css("#board .sphere")).all(atom => atom.width >= 24.0)
+  tab.press("enter")
+  expect tab.is_visible("Show me the other")
+  expect_buttons_uncovered(tab, height)
+}
+
 test "a held Enter on Hint is one press, and the keys go to the board once it's disabled" {
   tab = open_tab("/")
   tab_to(tab, "Hint")
