@@ -96,6 +96,12 @@ footer :global(.primary) { flex: 0 100 9rem; margin-left: auto }
   .pair .prompt small { display: block; font-size: 0.8rem }
 }
 
+/* For a finger the look makes the masthead and the footer 2.25rem taller in all, which the boards give up. */
+@media (max-width: 40rem) and (pointer: coarse) {
+  .workbench { --board-height: clamp(14rem, 100dvh - 28.25rem, 30rem) }
+  .pair { --board-height: clamp(14rem, 100dvh - 30.75rem, 30rem) }
+}
+
 @media (max-width: 23rem) {
   footer { gap: 0; padding-inline: 0.35rem }
   .hint { min-width: auto }
