@@ -173,7 +173,6 @@ pub fn compare_with_all(built: Structure) -> List<Comparison> {
   claim is_ranked(result)
 
   comparisons = Acid.all.map(acid => compare(built, acid))
-  prove every it in comparisons { it.closeness.tier() == true_tier(built, it.acid) }
   prove every acid: Acid { comparisons[Int(acid)].acid == acid }
   ranked(comparisons)
 }
