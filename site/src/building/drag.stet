@@ -1,5 +1,5 @@
-// A press on an atom or a bond, which is a tap until it's dragged away. A drag from an atom bonds to
-// the atom that it ends on, or grows a carbon if it ends in the open.
+// A press on an atom or a bond, which is a tap until it's dragged away. A drag from an atom bonds
+// to the atom that it ends on, or grows a carbon if it ends in the open.
 import ../drawing/point { Point }
 import ../drawing/sketch { Sketch }
 import ./bench { Command }
@@ -65,5 +65,9 @@ pub fn Drag.command(self, current: Sketch) -> Command? {
 
 // What a finger's tap does, if it slid too far for the browser to be sure to click.
 pub fn Drag.unclicked_tap(self, current: Sketch) -> Command? {
-  if current == @sketch and longest_clicked_slip < @slip <= longest_slip { @held.tap() } else { none }
+  if current == @sketch and longest_clicked_slip < @slip <= longest_slip {
+    @held.tap()
+  } else {
+    none
+  }
 }

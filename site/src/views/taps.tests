@@ -5,14 +5,25 @@ import ./phone { open_phone, tap_at }
 with test_tabs
 
 // Where the learner is when they tap.
-type Scene = one_board | built | two_boards | report | naming_one | naming_two | naming_report
+type Scene =
+  | one_board
+  | glycine
+  | built
+  | two_boards
+  | last_board
+  | report
+  | naming_one
+  | naming_two
+  | naming_report
 
 fn open_scene(scene: Scene) -> BrowserTab {
-  tab = open_phone()
+  // At this height, Ask by comes to where No side chain was.
+  tab = open_phone(height: if scene == :glycine { 844 } else { 800 })
   steps: List<Text> = match scene {
     :one_board => ["The twenty", "Practice Valine"]
+    :glycine => ["The twenty", "Practice Glycine"]
     :built => ["Add carbon", "Add nitrogen"]
-    :two_boards => [
+    :two_boards | :last_board => [
       "The twenty",
       "Practice Glycine",
       "Add carbon",
@@ -26,6 +37,10 @@ fn open_scene(scene: Scene) -> BrowserTab {
   }
 
   for target in steps { tab.click(target) }
+  if scene == :last_board {
+    for target in ["Add oxygen", "Check"] { tab.click(target) }
+  }
+
   while scene == :naming_two and tab.count(css(".pictures figure")) < 2 {
     for key in ["w", "enter"] { tab.press(key) }
   }
@@ -34,9 +49,12 @@ fn open_scene(scene: Scene) -> BrowserTab {
   tab
 }
 
-// Each question, clue, mark and verdict that shows, and all that's saved.
+// Each question, clue, mark, verdict and setting that shows, and the progress that's saved.
 fn shown_and_saved(tab: BrowserTab) -> (List<Text>, Text?) {
-  (tab.texts(css(".seat, .report, #naming")), tab.stored(:local, "progress"))
+  (
+    tab.texts(css(".seat, .report, #naming, [aria-pressed=true], dialog")),
+    tab.stored(:local, "progress"),
+  )
 }
 
 test "for half a second after a tap has moved things on, another on that button does nothing" {
@@ -45,9 +63,11 @@ test "for half a second after a tap has moved things on, another on that button 
     (Scene.one_board, "Show me"),
     (:one_board, "Hint"),
     (:one_board, "No side chain"),
+    (:glycine, "No side chain"),
     (:built, "Check"),
     (:two_boards, "Show me both"),
     (:two_boards, "No side chain"),
+    (:last_board, "No side chain"),
     (:report, "Next"),
     (:naming_one, "Show me"),
     (:naming_two, "Alanine A"),
