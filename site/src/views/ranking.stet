@@ -1,6 +1,7 @@
 // The twenty amino acids, in order of how near they are to what was built.
 import ../chemistry/acids { Acid }
 import ../chemistry/comparison { Comparison }
+import ./taps { is_second_tap }
 
 // Each row is a button, which puts that amino acid beside what was built.
 pub view Ranking(comparisons: List<Comparison>, chosen: Acid?, on.choose: Acid) {
@@ -13,7 +14,7 @@ pub view Ranking(comparisons: List<Comparison>, chosen: Acid?, on.choose: Acid) 
           class.near={comparison.closeness is :slip(_)}
           aria-pressed={chosen == comparison.acid}
           style.--share="{comparison.percent_shared()}%"
-          on.click={on.choose(comparison.acid)}
+          on.click={if not is_second_tap(event) { on.choose(comparison.acid) }}
         >
           <b>{comparison.acid.letter}</b>
           <span class="name">{comparison.acid.label}</span>

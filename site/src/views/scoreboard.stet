@@ -5,6 +5,7 @@ import ../chemistry/acids { Acid }
 import ../learning/progress { Standing }
 import ../learning/schedule { Asking }
 import ../session
+import ./taps { is_second_tap }
 
 pub view Scoreboard() {
   live known = session.progress.count(:known)
@@ -46,7 +47,7 @@ pub view Scoreboard() {
       <h3>"Ask by"</h3>
       <div class="segmented" role="group" aria-label="Ask by">
         for choice in Asking.all {
-          <button aria-pressed={session.asking == choice} on.click={session.ask_by(choice)}>
+          <button aria-pressed={session.asking == choice} on.click={if not is_second_tap(event) { session.ask_by(choice) }}>
             {choice.label}
           </button>
         }
@@ -55,7 +56,7 @@ pub view Scoreboard() {
     if session.progress.has_anything_to_forget() {
       <footer>
         <span class="muted">"{session.progress.turn.with_noun("round", "rounds")} so far"</span>
-        <button class="link" on.click={await confirm_start_over()}>"Start over"</button>
+        <button class="link" on.click={if not is_second_tap(event) { await confirm_start_over() }}>"Start over"</button>
       </footer>
     }
   </aside>

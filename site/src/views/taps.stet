@@ -24,7 +24,8 @@ pub fn count_press(event: PointerEvent) -> Bool {
   true
 }
 
-fn is_second_tap(event: PointerEvent) -> Bool {
+// A button that can come under the finger, but is safe to press twice, asks just this.
+pub fn is_second_tap(event: PointerEvent) -> Bool {
   Press { time, button } = @last_press else return false
   (event.touch or event.pen)
     and event.time_stamp - time <= double_tap_time
