@@ -47,7 +47,10 @@ pub view Scoreboard() {
       <h3>"Ask by"</h3>
       <div class="segmented" role="group" aria-label="Ask by">
         for choice in Asking.all {
-          <button aria-pressed={session.asking == choice} on.click={if not is_second_tap(event) { session.ask_by(choice) }}>
+          <button
+            aria-pressed={session.asking == choice}
+            on.click={if not is_second_tap(event) { session.ask_by(choice) }}
+          >
             {choice.label}
           </button>
         }
@@ -56,7 +59,9 @@ pub view Scoreboard() {
     if session.progress.has_anything_to_forget() {
       <footer>
         <span class="muted">"{session.progress.turn.with_noun("round", "rounds")} so far"</span>
-        <button class="link" on.click={if not is_second_tap(event) { await confirm_start_over() }}>"Start over"</button>
+        <button class="link" on.click={if not is_second_tap(event) { await confirm_start_over() }}>
+          "Start over"
+        </button>
       </footer>
     }
   </aside>
