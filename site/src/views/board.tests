@@ -1,20 +1,14 @@
 import test_tabs { BrowserTab, css, open_tab, wait }
-import ./phone { middle, open_phone, tap_at }
+import ../page_tests/helpers/devices { middle_at_rest, open_phone, pull_from, tap_at }
+import ../page_tests/helpers/readings { picked }
+import ../page_tests/helpers/steps { mix_up_and_practice, type_keys }
 
 with test_tabs
 
-// Mixes the two up by typing `keys` for the first, and then practices them on a phone.
-fn open_pair(first: Str, keys: Str, pair: Str, height: Int) -> BrowserTab {
-  tab = open_tab("/")
-  tab.resize(390, height)
-  for target in ["The twenty", "Practice {first}"] { tab.click(target) }
-  for key in "{keys} enter".split(' ') { tab.press(key) }
-  for target in ["Mix-ups", "Practice {pair}"] { tab.click(target) }
-  tab
-}
-
 test "on a phone, serine's atoms are 24 pixels across beside cysteine" {
-  tab = open_pair("Serine", "c s", "Serine and cysteine", 844)
+  tab = open_tab("/")
+  tab.resize(390, 844)
+  mix_up_and_practice(tab, "Serine", "c s", "Serine and cysteine")
   tab.press("o")
   wait(1s)
   expect tab.bounding_box(css(".oxygen .sphere")).width >= 24.0
@@ -45,10 +39,12 @@ test "on a phone, any two atoms are 24 pixels across, and no side chain is cut o
   set_time_limit(120s)
 
   // Arginine's clue is the longest, and takes its room from both boards.
-  tab = open_pair("Arginine", "c", "Alanine and arginine", each(600, 844))
+  tab = open_tab("/")
+  tab.resize(390, each(600, 844))
+  mix_up_and_practice(tab, "Arginine", "c", "Alanine and arginine")
   expect least_atom_width(tab) >= 24.0
   for keys in ["c", "c o", "c left left s", "right c c"] {
-    for key in keys.split(' ') { tab.press(key) }
+    type_keys(tab, keys)
     expect least_atom_width(tab) >= 24.0
     tab.click("Restart")
   }
@@ -59,15 +55,11 @@ test "on a phone, any two atoms are 24 pixels across, and no side chain is cut o
 
 test "on a phone, two atoms that are dragged out sideways are still 24 pixels across" {
   (start, dx) = each(("Backbone nitrogen", -35.0), ("Alpha carbon", 35.0))
-  tab = open_pair("Glycine", "c c c left c", "Glycine and leucine", 844)
+  tab = open_tab("/")
+  tab.resize(390, 844)
+  mix_up_and_practice(tab, "Glycine", "c c c left c", "Glycine and leucine")
   for (atom, dy) in [(start, if dx < 0.0 { 0.0 } else { -20.0 }), ("Carbon 1", 0.0)] {
-    wait(1s)
-    (box, panel) =
-      (tab.bounding_box(css(`#board [aria-label="` + atom + `"]`)), tab.bounding_box(css("html")))
-    (x, y) = (box.x + box.width / 2.0 - panel.x, box.y + box.height / 2.0 - panel.y)
-    tab.point_at(css("html"), x, y)
-    tab.pointer_down()
-    tab.point_at(css("html"), x + dx, y + dy)
+    pull_from(tab, middle_at_rest(tab, css(`#board [aria-label="` + atom + `"]`)), dx, dy)
     tab.pointer_up()
   }
 
@@ -81,22 +73,19 @@ test "on a phone, two atoms that are dragged out sideways are still 24 pixels ac
 // atoms and bonds that there then are, and which atom is picked.
 fn after_press(tab: BrowserTab, is_touch: Bool, target: Str, beside: Point, slide: Point) -> Text {
   if tab.is_enabled("Restart") { tab.click("Restart") }
-  for _ in 0..3 { tab.press("c") }
-  wait(1s)
-  center = middle(tab.bounding_box(target))
-  (x, y) = (center.x + beside.x, center.y + beside.y)
+  type_keys(tab, "c c c")
+  center = middle_at_rest(tab, target)
+  start = Point { x: center.x + beside.x, y: center.y + beside.y }
   if is_touch {
-    tap_at(tab, Point { x, y }, dx: slide.x, dy: slide.y)
+    tap_at(tab, start, dx: slide.x, dy: slide.y)
   } else {
-    tab.point_at(css("html"), x, y)
-    tab.pointer_down()
-    tab.point_at(css("html"), x + slide.x, y + slide.y)
+    pull_from(tab, start, slide.x, slide.y)
     tab.pointer_up()
   }
 
   (bonds, doubles) = (tab.count(css(".stick")), tab.count(css(".double")))
-  picked = tab.attribute(css(".selected"), "aria-label") else "none"
-  "{tab.count(css(".ball"))} atoms, {bonds} bonds, {doubles} double, {picked}"
+  atom = picked(tab) else "none"
+  "{tab.count(css(".ball"))} atoms, {bonds} bonds, {doubles} double, {atom}"
 }
 
 const first_bond = "Single bond from Alpha carbon to Carbon 1"

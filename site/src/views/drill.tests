@@ -1,23 +1,16 @@
 import test_tabs { BrowserTab, css, open_tab, wait }
 import ../chemistry/acids { Acid }
 import ../drawing/point { Point }
-import ./phone { middle, open_phone, tap_at, tap_twice }
+import ../page_tests/helpers/devices { middle, middle_at_rest, open_phone, tap_at, tap_twice }
+import ../page_tests/helpers/readings {
+  asked, built, clues, headlines, legend, marks, picked, recorded,
+}
+import ../page_tests/helpers/steps {
+  answer, build_and_check, keys_for, mix_up_and_practice, open_glycine_and_leucine,
+  play_to_serine_and_cysteine, practice, practice_pair, tab_to, type_keys,
+}
 
 with test_tabs
-
-fn type_keys(tab: BrowserTab, keys: Str) {
-  for key in keys.split(' ') { tab.press(key) }
-}
-
-// Builds with the keys and checks, then goes on. Returns the headline that came between.
-fn answer(tab: BrowserTab, keys: Str) -> Text {
-  type_keys(tab, "{keys} enter")
-  headline = tab.texts(css(".report h2")).join(" ")
-  tab.press("enter")
-  headline
-}
-
-fn asked(tab: BrowserTab) -> List<Text> { tab.texts(css(".prompt h2")) }
 
 test "a right answer is praised, and the drill moves on even after a reload" {
   tab = open_tab("/")
@@ -43,16 +36,11 @@ test "a structure that's one atom off is shown beside the real one, and returns 
   expect [answer(tab, "c"), answer(tab, "c s")] == ["Yes, that's alanine.", "Yes, that's cysteine."]
 
   expect asked(tab) == ["Serine Ser · S"] and tab.texts(css(".board .ball")) == ["Cα", "N", "C"]
-  expect tab.texts(css(".clue")) == ["1 of 2 atoms given. Alanine with an oxygen on the end."]
+  expect clues(tab) == ["1 of 2 atoms given. Alanine with an oxygen on the end."]
   tab.click("Check")
   expect tab.is_visible("That much was given. Add the rest first.")
   type_keys(tab, "o enter")
   expect tab.is_visible("Next time you'll get no help with it.")
-}
-
-fn practice(tab: BrowserTab, label: Str, keys: Str) {
-  for target in ["The twenty", "Practice {label}"] { tab.click(target) }
-  type_keys(tab, "{keys} enter")
 }
 
 const red_key = "Red ring: doesn't belong there"
@@ -62,11 +50,14 @@ fn ring_key(tab: BrowserTab) -> List<Text> { tab.texts(css(".ring-key li")) }
 
 test "the key has just the red and green rings that are drawn" {
   tab = open_tab("/")
-  practice(tab, "Serine", "c c o")
+  practice(tab, "Serine")
+  build_and_check(tab, "c c o")
   expect ring_key(tab) == [red_key]
-  practice(tab, "Lysine", "c c c n")
+  practice(tab, "Lysine")
+  build_and_check(tab, "c c c n")
   expect ring_key(tab) == [green_key]
-  practice(tab, "Proline", "c c c")
+  practice(tab, "Proline")
+  build_and_check(tab, "c c c")
   expect tab.count(css(".ball.marked")) == 0 and ring_key(tab) == []
 
   // These rings are amber.
@@ -77,7 +68,8 @@ test "the key has just the red and green rings that are drawn" {
 test "methionine with its sulfur out of place is one atom off, and isn't a mix-up" {
   keys = each("c s c c", "c c c s")
   tab = open_tab("/")
-  practice(tab, "Methionine", keys)
+  practice(tab, "Methionine")
+  build_and_check(tab, keys)
   expect headlines(tab) == ["One atom off methionine."]
   expect tab.is_visible("Yours has a sulfur in the wrong place.")
   expect (tab.texts(css(".built .marked")), tab.texts(css(".real .marked"))) == (["S"], ["S"])
@@ -91,24 +83,29 @@ test "methionine with its sulfur out of place is one atom off, and isn't a mix-u
 
 test "a nitrogen that's out of place in histidine or arginine is one atom off" {
   tab = open_tab("/")
-  practice(tab, "Histidine", "c c c d n n c d r left left left left enter")
+  practice(tab, "Histidine")
+  build_and_check(tab, "c c c d n n c d r left left left left enter")
   expect headlines(tab) == ["One atom off histidine."]
   expect tab.is_visible("Yours has a nitrogen in the wrong place.")
-  practice(tab, "Arginine", "c c n c c n d left n")
+  practice(tab, "Arginine")
+  build_and_check(tab, "c c n c c n d left n")
   expect headlines(tab) == ["One atom off arginine."]
 }
 
 test "a trade with a wrong bond isn't one atom off, and bonds are blamed before a trade" {
   tab = open_tab("/")
-  practice(tab, "Methionine", "c s c c d")
+  practice(tab, "Methionine")
+  build_and_check(tab, "c s c c d")
   expect headlines(tab) == ["That isn't methionine."]
-  practice(tab, "Asparagine", "c c n d left o")
+  practice(tab, "Asparagine")
+  build_and_check(tab, "c c n d left o")
   expect headlines(tab) == ["Asparagine's atoms, but not its bonds."]
 }
 
 test "a wrong element in a ring is one atom off, though its own double bond is left single" {
   tab = open_tab("/")
-  practice(tab, "Histidine", "c c c d n c c r left left left left enter")
+  practice(tab, "Histidine")
+  build_and_check(tab, "c c c d n c c r left left left left enter")
   expect headlines(tab) == ["One atom off histidine."]
   expect tab.is_visible("Yours has a carbon where histidine has a nitrogen.")
   expect (tab.texts(css(".built .marked")), tab.texts(css(".real .marked"))) == (["C"], ["N"])
@@ -140,25 +137,24 @@ test "a wrong element is one atom off whatever its own bonds are, but not if ano
     ),
   )
   tab = open_tab("/")
-  practice(tab, label, keys)
+  practice(tab, label)
+  build_and_check(tab, keys)
   expect headlines(tab) == [headline]
   if words != "" { expect tab.is_visible("Yours has {words}.") }
 }
 
 test "arginine's clue gives its atoms in the order that they're built" {
   tab = open_tab("/")
-  for target in ["The twenty", "Practice Arginine", "Show me", "The twenty", "Practice Arginine"] {
-    tab.click(target)
-  }
-
+  practice(tab, "Arginine")
+  tab.click("Show me")
+  practice(tab, "Arginine")
   clue = "A stem of three carbons and a nitrogen, then a carbon with two more nitrogens, one double bonded."
-  expect tab.texts(css(".clue")) == ["3 of 7 atoms given. {clue}"]
+  expect clues(tab) == ["3 of 7 atoms given. {clue}"]
 }
 
 test "a ring with no double bonds is told which bonds it lacks" {
   tab = open_tab("/")
-  tab.click("The twenty")
-  tab.click("Practice Phenylalanine")
+  practice(tab, "Phenylalanine")
   type_keys(tab, "c c c c c c c r left left left left left enter enter")
   expect tab.is_visible("Phenylalanine's atoms, but not its bonds.")
   expect tab.texts(css(".ranking .note"))[..3] == ["bonds differ", "7 of 8 atoms", "7 of 10 atoms"]
@@ -196,7 +192,8 @@ test "just the double bonds that have to change are marked" {
     ("Histidine", "c c c n c n d r left left left left enter", "", "CC"),
   )
   tab = open_tab("/")
-  practice(tab, label, keys)
+  practice(tab, label)
+  build_and_check(tab, keys)
   expect headlines(tab) == ["{label}'s atoms, but not its bonds."]
   expect ends_of(bonds_in(tab, ".built", ".marked")).join(" ") == red
   expect ends_of(bonds_in(tab, ".real", ".marked")).join(" ") == green
@@ -211,7 +208,8 @@ test "a structure that's far off is named for whatever it's near" {
   expect answer(tab, "c c c c c n") == "Not serine, but one atom off lysine."
   expect answer(tab, "c c o left o") == "Not alanine, but nearly aspartate."
   expect answer(tab, "n n n n") == "That isn't cysteine."
-  practice(tab, "Valine", "c s c c")
+  practice(tab, "Valine")
+  build_and_check(tab, "c s c c")
   expect headlines(tab) == ["Not valine, but one atom off methionine."]
 }
 
@@ -225,7 +223,7 @@ test "a mix-up returns side by side, and Enter goes from one board to the other"
 
   expect asked(tab) == ["Serine Ser · S", "Cysteine Cys · C"]
   type_keys(tab, "s enter c s enter")
-  expect tab.texts(css(".report h2")) == ["That's cysteine, not serine.", "Yes, that's cysteine."]
+  expect headlines(tab) == ["That's cysteine, not serine.", "Yes, that's cysteine."]
   expect tab.is_visible("You've mixed these up 2 times. The two will come back side by side.")
 }
 
@@ -260,7 +258,7 @@ test "a held Enter doesn't skip the result, and keys can't change an answer that
 test "the scoreboard shows each standing, and the pairs that are due back" {
   tab = open_tab("/")
   for keys in ["c o", "c", "c o"] { _ = answer(tab, keys) }
-  expect tab.texts(css(".legend li")) == ["Known 0", "Learning 2", "Shaky 1", "Not yet asked 17"]
+  expect legend(tab) == ["Known 0", "Learning 2", "Shaky 1", "Not yet asked 17"]
   expect (tab.texts(css(".tiles .learning")), tab.texts(css(".tiles .shaky")))
     == (["A", "S"], ["C"])
   expect tab.texts(css(".pairs li")) == ["S and C"] and tab.is_visible("3 rounds so far")
@@ -287,7 +285,7 @@ test "asking by letter hides the name at once, keeps the board, and is remembere
 test "a pair that's asked by its letters isn't named on the scoreboard" {
   tab = open_tab("/")
   tab.click("Letters")
-  for keys in ["c s", "c"] { _ = answer(tab, keys) }
+  play_to_serine_and_cysteine(tab)
   expect asked(tab) == ["S", "C"] and tab.count(css(".pairs li")) == 1
   expect not tab.screen().contains("Ser") and not tab.screen().contains("Cys")
 }
@@ -299,7 +297,7 @@ test "nothing on the screen names an amino acid that's asked by its letter with 
 
   // Each is taken for the one after it, which is therefore in a pair by the time that it's asked.
   for at, acid in Acid.all {
-    for target in ["The twenty", "Practice {acid.label}"] { tab.click(target) }
+    practice(tab, acid.label)
     expect asked(tab) == [acid.letter] and tab.count(css(".pairs li")) == at
     screen = tab.screen()
     expect not screen.contains(acid.code) and not screen.lower_ascii().contains(acid.name)
@@ -308,7 +306,7 @@ test "nothing on the screen names an amino acid that's asked by its letter with 
     if next == :glycine {
       tab.click("No side chain")
     } else {
-      type_keys(tab, "{keys_for(next.letter)} enter")
+      build_and_check(tab, keys_for(next.letter))
     }
   }
 }
@@ -339,19 +337,17 @@ test "a mix-up is listed, and is settled once both are built with no help" {
   tab = open_tab("/")
   tab.click("Mix-ups")
   expect tab.is_visible("No mix-ups yet")
-  tab.click("The twenty")
-  tab.click("Practice Glutamate")
+  practice(tab, "Glutamate")
   expect answer(tab, "c c o d left o") == "That's aspartate, not glutamate."
 
   tab.click("Mix-ups")
   expect tab.texts(css(".mix-up footer span")) == ["Coming back", "1 mix-up"]
   expect tab.is_visible("Aspartate has one carbon fewer than glutamate.")
-  tab.click("Practice Aspartate and glutamate")
+  practice_pair(tab, "Aspartate and glutamate")
   type_keys(tab, "c c o d left o enter c o d left o enter")
   expect tab.is_visible("They'll come back together, for you to build with no help.")
 
-  tab.click("Mix-ups")
-  tab.click("Practice Aspartate and glutamate")
+  practice_pair(tab, "Aspartate and glutamate")
   expect asked(tab) == ["D", "Glutamate Glu · E"]
   type_keys(tab, "c c o d left o enter c c c o d left o enter")
   expect tab.is_visible("You've told them apart, so that mix-up is settled.")
@@ -366,22 +362,12 @@ test "a mix-up is listed, and is settled once both are built with no help" {
 test "the tools go to whichever board of a pair was last clicked" {
   tab = open_tab("/")
   tab.click("No side chain")
-  tab.click("Mix-ups")
-  tab.click("Practice Serine and glycine")
+  practice_pair(tab, "Serine and glycine")
   tab.click("Your side chain for Glycine")
   tab.click("No side chain")
   expect tab.count(css(".bare")) == 1 and tab.count(css(".report")) == 0
   for target in ["Add oxygen", "Check"] { tab.click(target) }
   expect tab.is_visible("Yes, both are right.")
-}
-
-// Both boards are empty, and glycine's is on the left and active.
-fn open_glycine_and_leucine(browser: Str = "tab") -> BrowserTab {
-  tab = open_tab("/", browser: browser)
-  for target in ["The twenty", "Practice Glycine"] { tab.click(target) }
-  type_keys(tab, "c c c left c enter")
-  for target in ["Mix-ups", "Practice Glycine and leucine"] { tab.click(target) }
-  tab
 }
 
 test "a double click on No side chain answers only one board of a pair" {
@@ -409,10 +395,9 @@ test "a double click on a round's button saves just what a single click does" {
 }
 
 // Both boards are empty, and glycine's is on the right and active.
-fn open_alanine_and_glycine_on_phone(browser: Str = "tab") -> BrowserTab {
-  tab = open_phone(browser: browser)
-  practice(tab, "Glycine", "c")
-  for target in ["Mix-ups", "Practice Alanine and glycine"] { tab.click(target) }
+fn open_alanine_and_glycine_on_phone() -> BrowserTab {
+  tab = open_phone()
+  mix_up_and_practice(tab, "Glycine", "c", "Alanine and glycine")
   tab.tap("Your side chain for Glycine")
   tab
 }
@@ -433,14 +418,6 @@ test "a later tap on No side chain answers the other board" {
   tab = open_alanine_and_glycine_on_phone()
   tap_twice(tab, "No side chain", each(550ms, 1s))
   expect headlines(tab) == ["That's glycine, not alanine.", "Yes, that's glycine."]
-}
-
-fn tab_to(tab: BrowserTab, target: Str) {
-  for _ in 0..15 {
-    if not tab.is_focused(target) { tab.press("tab") }
-  }
-
-  expect tab.is_focused(target)
 }
 
 test "glycine on the left of a pair can be answered with the keys alone" {
@@ -492,44 +469,21 @@ test "a button that's reached with Tab does just what a click on it does, on eit
   expect keyboard.texts(css(".seat.active")) == mouse.texts(css(".seat.active"))
 }
 
-// Serine is on the left and active, with its carbon given, and cysteine's board is empty.
-fn open_serine_and_cysteine() -> BrowserTab {
-  tab = open_tab("/")
-  for keys in ["c s", "c"] { _ = answer(tab, keys) }
-  tab
-}
-
-fn headlines(tab: BrowserTab) -> List<Text> { tab.texts(css(".report h2")) }
-
-// How the left board is marked, and the right.
-fn marks(tab: BrowserTab) -> (Text, Text) {
-  (
-    tab.texts(css(".seat:first-child .checked")).join(""),
-    tab.texts(css(".seat:last-child .checked")).join(""),
-  )
-}
-
-// Goes on from a report, and returns the letters that are shaky and what Mix-ups says of its pairs.
-fn recorded(tab: BrowserTab) -> (List<Text>, List<Text>) {
-  tab.click("Next")
-  shaky = tab.texts(css(".tiles .shaky"))
-  tab.click("Mix-ups")
-  (shaky, tab.texts(css(".mix-up footer span")))
-}
-
 test "a right answer that was checked counts, though the other board is then shown" {
-  tab = open_serine_and_cysteine()
+  tab = open_tab("/")
+  play_to_serine_and_cysteine(tab)
   for target in ["Add oxygen", "Check"] { tab.click(target) }
   expect marks(tab) == ("Checked", "")
   tab.click("Show me the other")
   expect headlines(tab) == ["Yes, that's serine.", "This is cysteine."]
-  expect tab.texts(css(".legend li")) == ["Known 0", "Learning 2", "Shaky 1", "Not yet asked 17"]
+  expect legend(tab) == ["Known 0", "Learning 2", "Shaky 1", "Not yet asked 17"]
   expect tab.is_visible("3 rounds so far") and tab.texts(css(".pairs li")) == ["S and C"]
   expect recorded(tab) == (["C"], ["Coming back", "1 mix-up"])
 }
 
 test "a mix-up that was checked is recorded, though the other board is then shown" {
-  tab = open_serine_and_cysteine()
+  tab = open_tab("/")
+  play_to_serine_and_cysteine(tab)
   for target in ["Add sulfur", "Check"] { tab.click(target) }
   expect marks(tab) == ("Checked", "")
   tab.click("Show me the other")
@@ -538,7 +492,8 @@ test "a mix-up that was checked is recorded, though the other board is then show
 }
 
 test "a board stays checked while the other is built on, which is then shown and not judged" {
-  tab = open_serine_and_cysteine()
+  tab = open_tab("/")
+  play_to_serine_and_cysteine(tab)
   tab.click("Your side chain for Cysteine")
   type_keys(tab, "c s enter s")
   tab.click("Letters")
@@ -549,7 +504,8 @@ test "a board stays checked while the other is built on, which is then shown and
 }
 
 test "a change takes a check back even if it's undone, but a pick or a refused edit doesn't" {
-  tab = open_serine_and_cysteine()
+  tab = open_tab("/")
+  play_to_serine_and_cysteine(tab)
   for target in ["Add oxygen", "Check", "Carbon 1"] { tab.click(target) }
   expect marks(tab) == ("Checked", "")
   type_keys(tab, "left backspace right")
@@ -564,10 +520,9 @@ test "a change takes a check back even if it's undone, but a pick or a refused e
 // Checks serine's board of a pair, and then touches it `left` pixels left of its carbon's middle.
 fn touch_checked_serine(left: F64, slide: F64) -> BrowserTab {
   tab = open_phone()
-  for keys in ["c s", "c"] { _ = answer(tab, keys) }
+  play_to_serine_and_cysteine(tab)
   for target in ["Add oxygen", "Check"] { tab.tap(target) }
-  wait(1s)
-  carbon = middle(tab.bounding_box("Carbon 1"))
+  carbon = middle_at_rest(tab, "Carbon 1")
   tap_at(tab, Point { ..carbon, x: carbon.x - left }, dx: -slide)
   tab
 }
@@ -576,7 +531,7 @@ test "a tap that slips at an atom's edge picks it, and leaves its board checked"
   (left, slide) = each((21.0, 0.0), (21.0, 2.0), (14.0, 8.0))
   tab = touch_checked_serine(left, slide)
   expect (built(tab), marks(tab)) == ("CO", ("Checked", ""))
-  expect tab.attribute(css(".selected"), "aria-label") == "Carbon 1"
+  expect picked(tab) == "Carbon 1"
   expect tab.is_visible("Show me the other")
 }
 
@@ -598,7 +553,8 @@ test "No side chain checks a board too" {
 
 test "a checked answer is recorded once, however often it's checked and however the round ends" {
   ending = each("Check", "Show me the other")
-  tab = open_serine_and_cysteine()
+  tab = open_tab("/")
+  play_to_serine_and_cysteine(tab)
   type_keys(tab, "s enter shift+tab enter")
   expect marks(tab) == ("Checked", "")
   type_keys(tab, "c s")
@@ -618,22 +574,10 @@ test "Show me the other doesn't push No side chain from under a second click, or
   expect not tab.overflows_horizontally(css(".workbench footer"))
 }
 
-fn open_practice(label: Str) -> BrowserTab {
-  tab = open_tab("/")
-  for target in ["The twenty", "Practice {label}"] { tab.click(target) }
-  tab
-}
-
-fn clues(tab: BrowserTab) -> List<Text> { tab.texts(css(".clue")) }
-
-// The active board's atoms beyond the backbone, such as "CO".
-fn built(tab: BrowserTab) -> Text { tab.texts(css("#board .ball"))[2..].join("") }
-
-fn legend(tab: BrowserTab) -> List<Text> { tab.texts(css(".legend li")) }
-
 test "Hint gives the clue, then half, then three quarters, and records nothing" {
   clue = "Valine's V, on a stem that's one carbon longer."
-  tab = open_practice("Leucine")
+  tab = open_tab("/")
+  practice(tab, "Leucine")
   type_keys(tab, "c o")
   tab.click("Hint")
   expect (clues(tab), built(tab)) == ([clue], "CO")
@@ -647,7 +591,8 @@ test "Hint gives the clue, then half, then three quarters, and records nothing" 
 }
 
 test "after a hint the keys go on from its last atom, and a right answer isn't shaky" {
-  tab = open_practice("Lysine")
+  tab = open_tab("/")
+  practice(tab, "Lysine")
   for _ in 0..2 { tab.click("Hint") }
   expect tab.texts(css(".clue b")) == ["2 of 5 atoms given."] and tab.is_focused(css("#board"))
   type_keys(tab, "c c n enter")
@@ -665,13 +610,15 @@ test "the smallest side chains have fewer hints" {
   tab.click("Hint")
   expect (clues(tab), built(tab)) == (["The smallest branch that's still a branch."], "")
   expect tab.is_disabled("Hint")
-  for target in ["The twenty", "Practice Glycine", "Hint"] { tab.click(target) }
+  practice(tab, "Glycine")
+  tab.click("Hint")
   expect clues(tab) == ["The smallest of all. Less is more."] and tab.is_disabled("Hint")
   expect headlines(tab) == [] and tab.count(css(".bare")) == 0
 }
 
 test "Undo brings back what a hint replaced, and Restart what it gave" {
-  tab = open_practice("Methionine")
+  tab = open_tab("/")
+  practice(tab, "Methionine")
   type_keys(tab, "c n")
   for _ in 0..2 { tab.click("Hint") }
   expect built(tab) == "CC"
@@ -682,18 +629,22 @@ test "Undo brings back what a hint replaced, and Restart what it gave" {
 }
 
 test "Hint goes on from what a shaky one came with" {
-  tab = open_practice("Tryptophan")
-  for target in ["Show me", "The twenty", "Practice Tryptophan"] { tab.click(target) }
+  tab = open_tab("/")
+  practice(tab, "Tryptophan")
+  tab.click("Show me")
+  practice(tab, "Tryptophan")
   expect tab.texts(css(".clue b")) == ["5 of 10 atoms given."]
   tab.click("Hint")
   expect tab.texts(css(".clue b")) == ["7 of 10 atoms given."] and tab.is_disabled("Hint")
   expect built(tab) == "CCCNCCC"
-  for target in ["Show me", "The twenty", "Practice Tryptophan"] { tab.click(target) }
+  tab.click("Show me")
+  practice(tab, "Tryptophan")
   expect tab.texts(css(".clue b")) == ["7 of 10 atoms given."] and tab.is_disabled("Hint")
 }
 
 test "in a pair, Hint is the active board's, and leaves the other checked" {
-  tab = open_serine_and_cysteine()
+  tab = open_tab("/")
+  play_to_serine_and_cysteine(tab)
   expect tab.is_disabled("Hint")
   for target in ["Add oxygen", "Check", "Hint"] { tab.click(target) }
   expect clues(tab)[1] == "Serine, with sulfur in place of the oxygen." and built(tab) == ""
@@ -704,7 +655,7 @@ test "in a pair, Hint is the active board's, and leaves the other checked" {
 test "a right answer after the clue doesn't make one known, and a known one is learned again" {
   tab = open_tab("/")
   for (is_hinted, known) in [(false, 0), (true, 0), (false, 0), (false, 1), (true, 0)] {
-    for target in ["The twenty", "Practice Serine"] { tab.click(target) }
+    practice(tab, "Serine")
     expect clues(tab) == []
     if is_hinted { tab.click("Hint") }
     type_keys(tab, "c o enter")
@@ -713,9 +664,10 @@ test "a right answer after the clue doesn't make one known, and a known one is l
 }
 
 test "a pair that's built with a hint isn't settled" {
-  tab = open_serine_and_cysteine()
+  tab = open_tab("/")
+  play_to_serine_and_cysteine(tab)
   _ = answer(tab, "o enter c s")
-  for target in ["Mix-ups", "Practice Serine and cysteine"] { tab.click(target) }
+  practice_pair(tab, "Serine and cysteine")
   expect clues(tab) == []
   tab.click("Hint")
   type_keys(tab, "c o enter c s enter")
@@ -723,29 +675,26 @@ test "a pair that's built with a hint isn't settled" {
 }
 
 test "a double click on Hint is one press" {
-  tab = open_practice("Valine")
+  tab = open_tab("/")
+  practice(tab, "Valine")
   tab.double_click("Hint")
   expect (clues(tab), built(tab)) == (["Three carbons that make a V on a stem."], "")
   expect not tab.is_disabled("Hint") and tab.is_focused(css("#board"))
 }
 
 test "a double tap on Hint is one press, and a later tap is another" {
-  tab = open_practice("Valine")
+  tab = open_tab("/")
+  practice(tab, "Valine")
   tab.resize(390, 800)
-  box = tab.bounding_box("Hint")
   for atoms in ["", "C"] {
-    for _ in 0..2 {
-      tab.finger_down(css("html"), box.x + box.width / 2.0, box.y + box.height / 2.0)
-      tab.finger_up()
-    }
-
+    tap_twice(tab, "Hint", 0ms)
     expect clues(tab).size == 1 and built(tab) == atoms
-    wait(1s)
   }
 }
 
 test "a double click that disables Hint still leaves the keys with the board" {
-  tab = open_practice("Alanine")
+  tab = open_tab("/")
+  practice(tab, "Alanine")
 
   // Measuring moves the test to Chromium, where a click on a disabled button takes the focus away.
   expect not tab.overflows_horizontally(css("html"))
@@ -774,7 +723,7 @@ test "on a phone no button is cut off, alone or in a pair" {
   tab = open_tab("/")
   tab.resize(each(320, 390), 800)
   expect_buttons_whole(tab, ["Show me", "Hint", "No side chain", "Check"], 800.0)
-  for keys in ["c s", "c"] { _ = answer(tab, keys) }
+  play_to_serine_and_cysteine(tab)
   expect_buttons_whole(tab, ["Show me both", "Hint", "No side chain", "Check"], 800.0)
   for target in ["Add oxygen", "Check", "Hint"] { tab.click(target) }
   expect_buttons_whole(tab, ["Show me the other", "Hint", "No side chain", "Check"], 800.0)
@@ -798,8 +747,8 @@ test "on a touch phone every button is whole and uncovered, alone and in a pair 
   height = each(800, 844)
   tab = open_phone(height: height)
   expect_buttons_uncovered(tab, height)
-  practice(tab, "Arginine", "c c c c n")
-  for target in ["Mix-ups", "Practice Lysine and arginine", "Hint"] { tab.click(target) }
+  mix_up_and_practice(tab, "Arginine", "c c c c n", "Lysine and arginine")
+  tab.click("Hint")
   expect clues(tab).size == 2
   expect_buttons_uncovered(tab, height)
 }
@@ -812,12 +761,12 @@ test "on a touch phone no question, clue or message covers a button, or shrinks 
   tab.set_reduced_motion(true)
   tab.click(asking)
   [first, second] = Acid.all[2 * each(0..10)..][..2] else panic("there are twenty")
-  for target in ["The twenty", "Practice {second.label}", "Hint"] { tab.click(target) }
+  practice(tab, second.label)
+  tab.click("Hint")
   expect_buttons_uncovered(tab, height)
-  type_keys(tab, "{keys_for(first.letter)} enter")
-  for target in ["Mix-ups", "Practice {first.label} and {second.name}", "Hint"] {
-    tab.click(target)
-  }
+  build_and_check(tab, keys_for(first.letter))
+  practice_pair(tab, "{first.label} and {second.name}")
+  tab.click("Hint")
 
   // This asks too much of an oxygen, which gets the longest message.
   type_keys(tab, "o d c")
@@ -869,41 +818,13 @@ test "Name it and Free build have no Hint" {
   expect not tab.is_visible("Hint")
 }
 
-// How a learner would type each side chain. These were written by hand, and not from the drawings.
-table keys_for(letter: Str) -> Str {
-  "A"  => "c"
-  "C"  => "c s"
-  "D"  => "c c o left o d"
-  "E"  => "c c c o d left o"
-  "F"  => "c c c c d c c d c r left left left left left enter d"
-  "H"  => "c c n c d n c r left left left left enter d"
-  "I"  => "c c left c c"
-  "K"  => "c c c c n"
-  "L"  => "c c c left c"
-  "M"  => "c c s c"
-  "N"  => "c c n left o d"
-  "P"  => "c c c r left left left enter"
-  "Q"  => "c c c o d left n"
-  "R"  => "c c c n c d n left n"
-  "S"  => "c o"
-  "T"  => "c o left c"
-  "V"  => "c c left c"
-  "W"  => "c c c d n c c d r left left left left enter c c d c c d r left left left left left enter"
-  "Y"  => "c c c d c c d c c d r left left left left left enter left left o"
-  else => ""
-}
-
 test "someone who knows them all is right every time, and is told so" {
   set_time_limit(120s)
   tab = open_tab("/")
   tab.click("Letters")
   for _ in 0..60 {
     letter = asked(tab).join("")
-    if letter == "G" {
-      tab.click("No side chain")
-    } else {
-      type_keys(tab, "{keys_for(letter)} enter")
-    }
+    if letter == "G" { tab.click("No side chain") } else { build_and_check(tab, keys_for(letter)) }
 
     expect (letter, tab.count(css(".report.right"))) == (letter, 1)
     tab.press("enter")

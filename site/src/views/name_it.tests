@@ -1,14 +1,11 @@
 import test_tabs { BoundingBox, BrowserTab, css, open_tab, wait }
 import ../drawing/point { Point, full_turn }
 import ../naming/question { another }
+import ../page_tests/helpers/devices { middle, tap_twice }
+import ../page_tests/helpers/readings { asked, headlines, legend }
+import ../page_tests/helpers/steps { open_screen, practice_pair, type_keys }
 
 with test_tabs
-
-fn open_name_it() -> BrowserTab {
-  tab = open_tab("/")
-  tab.click("Name it")
-  tab
-}
 
 // Works out what the question draws, from left to right, by what a screen reader is told.
 fn drawn(tab: BrowserTab) -> List<Acid> {
@@ -24,8 +21,6 @@ fn drawn(tab: BrowserTab) -> List<Acid> {
 fn button_for(acid: Acid) -> Text { "{acid.label} {acid.letter}" }
 
 fn type_name(tab: BrowserTab, acid: Acid) { tab.press(acid.letter.lower_ascii()) }
-
-fn headlines(tab: BrowserTab) -> List<Text> { tab.texts(css(".report h2")) }
 
 fn counts(tab: BrowserTab) -> List<Text> { tab.texts(css(".counts li")) }
 
@@ -56,8 +51,8 @@ fn play_up_to_pair(tab: BrowserTab) -> (Acid, Acid) {
   }
 }
 
-fn open_pair() -> (BrowserTab, Acid, Acid) {
-  tab = open_name_it()
+fn open_naming_pair() -> (BrowserTab, Acid, Acid) {
+  tab = open_screen("Name it")
   type_name(tab, another(drawn(tab)[0]))
   tab.press("enter")
   (left, right) = play_up_to_pair(tab)
@@ -65,7 +60,7 @@ fn open_pair() -> (BrowserTab, Acid, Acid) {
 }
 
 test "it comes after Drill, and has twenty buttons in order of name" {
-  tab = open_name_it()
+  tab = open_screen("Name it")
   expect tab.texts(css("[role=tab]"))[..3] == ["Drill", "Name it", "The twenty"]
   expect counts(tab) == ["20 first showings left", "0 known on sight"]
   expect tab.texts(css(".names button")).join(", ")
@@ -76,7 +71,7 @@ test "it comes after Drill, and has twenty buttons in order of name" {
 
 test "a picture has the atoms and bonds that a screen reader is told of, and nothing names it" {
   set_time_limit(120s)
-  tab = open_name_it()
+  tab = open_screen("Name it")
   for _ in 0..20 {
     [acid] = drawn(tab) else panic("it's a first showing")
     structure = acid.usual_drawing()
@@ -97,7 +92,7 @@ test "a picture has the atoms and bonds that a screen reader is told of, and not
 }
 
 test "a wrong name draws both, with their differences in amber" {
-  tab = open_name_it()
+  tab = open_screen("Name it")
   _ = play_up_to(tab, :cysteine)
   tab.press("shift+s")
   expect headlines(tab) == ["That's cysteine, not serine."]
@@ -106,7 +101,7 @@ test "a wrong name draws both, with their differences in amber" {
 }
 
 test "neither of a pair is judged until both are named" {
-  (tab, left, right) = open_pair()
+  (tab, left, right) = open_naming_pair()
   type_name(tab, right)
   expect tab.is_visible("Now name the right one") and tab.is_visible("You said {right.name}")
   expect headlines(tab) == [] and tab.count(css(".names button:disabled")) == 0
@@ -115,13 +110,13 @@ test "neither of a pair is judged until both are named" {
 }
 
 test "Show me gives both of a pair if neither has been named" {
-  (tab, left, right) = open_pair()
+  (tab, left, right) = open_naming_pair()
   tab.click("Show me")
   expect headlines(tab) == ["This is {left.name}.", "This is {right.name}."]
 }
 
 test "a held letter answers once, and a held Enter doesn't skip a report or answer a question" {
-  (tab, left, right) = open_pair()
+  (tab, left, right) = open_naming_pair()
   for (key, shown) in [
     (left.letter.lower_ascii(), "Now name the right one"),
     ("enter", "Yes, both are right."),
@@ -136,7 +131,7 @@ test "a held letter answers once, and a held Enter doesn't skip a report or answ
 }
 
 test "a letter does nothing during a report, or with Ctrl, or in the help" {
-  tab = open_name_it()
+  tab = open_screen("Name it")
   tab.press("ctrl+c")
   tab.click("How it works")
   tab.press("c")
@@ -147,7 +142,7 @@ test "a letter does nothing during a report, or with Ctrl, or in the help" {
 }
 
 test "Enter goes on wherever the focus is, except on the help's button" {
-  tab = open_name_it()
+  tab = open_screen("Name it")
   tab.click("Show me")
   tab.press_in("How it works", "enter")
   tab.click("Close")
@@ -158,7 +153,7 @@ test "Enter goes on wherever the focus is, except on the help's button" {
 }
 
 test "a reload before any answer shows the same picture" {
-  tab = open_name_it()
+  tab = open_screen("Name it")
   before = (drawn(tab), tab.attribute(css(".pictures .backbone"), "style"))
   tab.reload()
   tab.click("Name it")
@@ -166,8 +161,8 @@ test "a reload before any answer shows the same picture" {
 }
 
 test "two tabs share one run, and a left one's name doesn't outlive its round" {
-  (first, left, right) = open_pair()
-  second = open_name_it()
+  (first, left, right) = open_naming_pair()
+  second = open_screen("Name it")
   type_name(second, right)
   for acid in [left, right] { type_name(first, acid) }
   first.press("enter")
@@ -177,7 +172,7 @@ test "two tabs share one run, and a left one's name doesn't outlive its round" {
 }
 
 test "an answer to a round that another tab has finished isn't counted" {
-  tab = open_name_it()
+  tab = open_screen("Name it")
   before = tab.stored(:local, "progress")
   [first] = drawn(tab) else panic("it's a first showing")
   answer_rightly(tab, 1)
@@ -214,7 +209,7 @@ fn mix_ups(tab: BrowserTab) -> List<Text> {
 
 test "two right runs make all twenty known on sight, and a wrong name in a third takes one back" {
   set_time_limit(120s)
-  tab = open_name_it()
+  tab = open_screen("Name it")
   expect finish_run(tab) == 20
   expect summary(tab) == ["20 of 20 on sight"] and counts(tab) == ["0 known on sight"]
   tab.click("The twenty")
@@ -226,7 +221,7 @@ test "two right runs make all twenty known on sight, and a wrong name in a third
   expect tab.texts(css(".specimen footer"))
     == List<Text>.filled(20, "Not yet asked Known on sight Practice")
   tab.click("Drill")
-  expect tab.texts(css(".prompt h2")) == ["Serine Ser · S"] and tab.is_visible("You know 0 of 20")
+  expect asked(tab) == ["Serine Ser · S"] and tab.is_visible("You know 0 of 20")
 
   for target in ["Name it", "Again"] { tab.click(target) }
   rounds_before = play_up_to(tab, :leucine)
@@ -249,7 +244,7 @@ test "the summary says how one gets known on sight, and heads any drawings as mi
   set_time_limit(120s)
   line = "Get one right first time in two runs in a row, and it's known on sight."
   parts = css(".summary h2, .summary p, .summary h3, .summary h4")
-  tab = open_name_it()
+  tab = open_screen("Name it")
   _ = play_up_to(tab, :tryptophan)
   for target in ["Show me", "Next"] { tab.click(target) }
   _ = finish_run(tab)
@@ -262,7 +257,7 @@ test "the summary says how one gets known on sight, and heads any drawings as mi
 
 test "after Show me, serine returns alone with four names that work" {
   set_time_limit(120s)
-  tab = open_name_it()
+  tab = open_screen("Name it")
   _ = play_up_to(tab, :serine)
   tab.click("Show me")
   expect headlines(tab) == ["This is serine."]
@@ -270,7 +265,7 @@ test "after Show me, serine returns alone with four names that work" {
   _ = play_up_to(tab, :serine)
   expect tab.texts(css(".names button:not(:disabled)"))
     == ["Alanine A", "Cysteine C", "Serine S", "Threonine T"]
-  for key in ["v", "x"] { tab.press(key) }
+  type_keys(tab, "v x")
   expect drawn(tab) == [:serine]
   tab.press("s")
   expect headlines(tab) == ["Yes, that's serine."]
@@ -284,7 +279,7 @@ test "after Show me, serine returns alone with four names that work" {
 test "Show me in every round takes 40 rounds, in fours, even with a reload after each" {
   set_time_limit(120s)
   reloads = each(false, true)
-  tab = open_name_it()
+  tab = open_screen("Name it")
   var shown = List<Acid>()
   for round in 0..40 {
     expect (tab.count(css(".names button:disabled")) == 16) == (round % 8 >= 4)
@@ -298,11 +293,7 @@ test "Show me in every round takes 40 rounds, in fours, even with a reload after
   expect summary(tab)[0] == "0 of 20 on sight" and tab.count(css(".summary svg")) == 20
 
   tab.click("Practice Lysine")
-  expect tab.texts(css(".prompt h2")) == ["Lysine Lys · K"] and tab.count(css(".clue")) == 0
-}
-
-fn type_keys(tab: BrowserTab, keys: Str) {
-  for key in keys.split(' ') { tab.press(key) }
+  expect asked(tab) == ["Lysine Lys · K"] and tab.count(css(".clue")) == 0
 }
 
 // Calls serine cysteine, and gives each the other's name when they return. Returns what Mix-ups
@@ -333,12 +324,12 @@ test "a pair that's misnamed again comes back in the Drill, after its half-built
   }
 
   tab.click("Drill")
-  expect tab.texts(css(".prompt h2")) == ["Valine Val · V"]
+  expect asked(tab) == ["Valine Val · V"]
   expect tab.texts(css(".board .ball")) == ["Cα", "N", "C"] and tab.is_visible("3 rounds so far")
-  expect tab.texts(css(".legend li")) == ["Known 0", "Learning 3", "Shaky 0", "Not yet asked 17"]
+  expect legend(tab) == ["Known 0", "Learning 3", "Shaky 0", "Not yet asked 17"]
   tab.focus(css("#board"))
   type_keys(tab, "c left c enter enter")
-  expect tab.texts(css(".prompt h2")) == ["S", "C"]
+  expect asked(tab) == ["S", "C"]
   expect tab.texts(css(".board .ball")) == ["Cα", "N", "Cα", "N"]
   type_keys(tab, "c o enter c s enter")
   expect mix_ups(tab) == ["Serine and cysteine", "Told apart", "3 misnamed"]
@@ -354,13 +345,13 @@ test "a pair that the Drill hasn't asked has no badge, until it's practiced" {
   expect tab.count(css(".pairs li")) == 0
 
   (keys, badge) = each(("c s", "Told apart"), ("c n", "Coming back"))
-  for target in ["Mix-ups", "Practice Serine and cysteine"] { tab.click(target) }
+  practice_pair(tab, "Serine and cysteine")
   type_keys(tab, "c o enter {keys} enter")
   expect mix_ups(tab) == ["Serine and cysteine", badge, "3 misnamed"]
 }
 
 test "a run goes on after a reload, a double click names one of a pair, and Start over forgets it" {
-  tab = open_name_it()
+  tab = open_screen("Name it")
   tab.click("Drill")
   expect not tab.is_visible("Start over")
   tab.click("Name it")
@@ -394,7 +385,7 @@ test "progress from before Name it still opens, and naming leaves its pair and i
     + `"mix_ups":[[{"first":"serine","second":"cysteine"},{"times":1,"due":2}]]}`
   tab.store(:local, "progress", saved)
   tab.reload()
-  expect tab.texts(css(".prompt h2")) == ["Serine Ser · S", "Cysteine Cys · C"]
+  expect asked(tab) == ["Serine Ser · S", "Cysteine Cys · C"]
   expect mix_ups(tab) == ["Serine and cysteine", "Coming back", "1 mix-up"]
 
   _ = play_up_to(tab, :cysteine)
@@ -411,10 +402,6 @@ fn is_inside(part: BoundingBox, whole: BoundingBox, rim: F64 = 0.0) -> Bool {
     and part.x + part.width + rim <= whole.x + whole.width
     and whole.y <= part.y - rim
     and part.y + part.height + rim <= whole.y + whole.height
-}
-
-fn middle(box: BoundingBox) -> Point {
-  Point { x: box.x + box.width / 2.0, y: box.y + box.height / 2.0 }
 }
 
 // Checks how a picture is drawn, and returns its pose, as measured from the backbone's atoms.
@@ -459,7 +446,7 @@ fn measure(tab: BrowserTab, picture: Str) -> (Int, Bool) {
 
 test "on a phone, every question fits without scrolling, however its pictures are turned" {
   set_time_limit(180s)
-  tab = open_name_it()
+  tab = open_screen("Name it")
   tab.resize(390, 800)
   window = BoundingBox { x: 0.0, y: 0.0, width: 390.0, height: 800.0 }
   var poses = Set<(Int, Bool)>()
@@ -484,14 +471,9 @@ test "on a phone, every question fits without scrolling, however its pictures ar
 
 test "a double click or tap on a name, Show me or Next doesn't go on to the next thing" {
   set_time_limit(120s)
-  (tab, left, _) = open_pair()
+  (tab, left, _) = open_naming_pair()
   tab.resize(390, 800)
-  box = tab.bounding_box(button_for(left))
-  for _ in 0..2 {
-    tab.finger_down(css("html"), middle(box).x, middle(box).y)
-    tab.finger_up()
-  }
-
+  tap_twice(tab, button_for(left), 0ms)
   expect tab.is_visible("Now name the right one")
   for target in ["Show me", "Alanine A", "Glycine G", "Histidine H", "Lysine K"] {
     wait(1s)
@@ -506,6 +488,6 @@ test "a double click or tap on a name, Show me or Next doesn't go on to the next
 
 test "random use of Name it never breaks the page" {
   set_time_limit(120s)
-  (tab, _, _) = open_pair()
+  (tab, _, _) = open_naming_pair()
   tab.run_random_steps(80)
 }

@@ -1,17 +1,14 @@
-import test_tabs { BrowserTab, css, open_tab, wait }
+import test_tabs { BrowserTab, css, wait }
+import ../page_tests/helpers/devices { middle_at_rest, pull_from, slide_from }
+import ../page_tests/helpers/readings { asked, picked }
+import ../page_tests/helpers/steps { open_screen, type_keys }
 
 with test_tabs
 
-fn open_sandbox() -> BrowserTab {
-  tab = open_tab("/")
-  tab.click("Free build")
-  tab
-}
-
-fn name_shown(tab: BrowserTab) -> Text { tab.texts(css(".prompt h2")).join("") }
+fn name_shown(tab: BrowserTab) -> Text { asked(tab).join("") }
 
 test "the buttons build a side chain, which is named as it grows" {
-  tab = open_sandbox()
+  tab = open_screen("Free build")
   var names: List<Text> = [name_shown(tab)]
   for target in ["Add carbon", "Add carbon", "Add oxygen", "Double", "Carbon 2", "Add nitrogen"] {
     tab.click(target)
@@ -31,7 +28,7 @@ test "the buttons build a side chain, which is named as it grows" {
 }
 
 test "the Ring button closes proline, and Restart can be undone" {
-  tab = open_sandbox()
+  tab = open_screen("Free build")
   expect tab.is_disabled("Undo") and tab.is_disabled("Restart")
   for target in ["Add carbon", "Add carbon", "Add carbon", "Ring"] { tab.click(target) }
   expect tab.is_visible("Now pick the atom at the ring's other end.")
@@ -44,7 +41,7 @@ test "the Ring button closes proline, and Restart can be undone" {
 }
 
 test "an impossible bond is refused with a reason, which goes at the next move" {
-  tab = open_sandbox()
+  tab = open_screen("Free build")
   for target in ["Add carbon", "Add oxygen", "Double", "Add carbon"] { tab.click(target) }
   expect tab.texts(css(".refused .advice"))
     == ["Oxygen can only make 2 bonds, and a double bond counts as two."]
@@ -54,7 +51,7 @@ test "an impossible bond is refused with a reason, which goes at the next move" 
 }
 
 test "all twenty are ranked as it grows, and any can be put beside it" {
-  tab = open_sandbox()
+  tab = open_screen("Free build")
   for target in ["Add carbon", "Add carbon", "Add carbon", "Add nitrogen"] { tab.click(target) }
   names = tab.texts(css(".ranking .name"))
   notes = tab.texts(css(".ranking .note"))
@@ -69,8 +66,8 @@ test "all twenty are ranked as it grows, and any can be put beside it" {
 }
 
 test "an atom that has traded places is one atom off here too" {
-  tab = open_sandbox()
-  for key in ["c", "s", "c", "c"] { tab.press(key) }
+  tab = open_screen("Free build")
+  type_keys(tab, "c s c c")
   expect name_shown(tab) == "None of the twenty"
   expect tab.texts(css(".ranking li:first-child span")) == ["Methionine", "1 atom off"]
   tab.click(css(".ranking .name", text: "Methionine"))
@@ -79,75 +76,56 @@ test "an atom that has traded places is one atom off here too" {
 }
 
 test "a wrong element with a wrong bond of its own is one atom off here too" {
-  tab = open_sandbox()
-  for key in ["c", "c", "c", "c", "d"] { tab.press(key) }
+  tab = open_screen("Free build")
+  type_keys(tab, "c c c c d")
   names = tab.texts(css(".ranking .name"))
   expect tab.texts(css(".ranking .note"))[names.find("Methionine") else -1] == "1 atom off"
   tab.click(css(".ranking .name", text: "Methionine"))
   expect tab.is_visible("Yours has a carbon where methionine has a sulfur.")
 }
 
-const bench_panel = ".workbench"
-
-// The middle of an atom once it has come to rest, in pixels from the corner of the panel.
-fn middle_of(tab: BrowserTab, atom: Str) -> (F64, F64) {
-  wait(1s)
-  (box, panel) = (tab.bounding_box(atom), tab.bounding_box(css(bench_panel)))
-  (box.x + box.width / 2.0 - panel.x, box.y + box.height / 2.0 - panel.y)
-}
-
-// Presses on an atom and moves by some pixels, without letting go.
-fn pull(tab: BrowserTab, atom: Str, dx: F64, dy: F64) {
-  (x, y) = middle_of(tab, atom)
-  tab.point_at(css(bench_panel), x, y)
-  tab.pointer_down()
-  tab.point_at(css(bench_panel), x + dx, y + dy)
-}
-
 test "a drag grows a carbon in the open, and bonds to an atom that it ends on" {
-  tab = open_sandbox()
+  tab = open_screen("Free build")
   for (atom, dx, dy) in [
     ("Alpha carbon", 0.0, -90.0), ("Carbon 1", -90.0, -50.0), ("Carbon 2", -90.0, 50.0),
   ] {
-    pull(tab, atom, dx, dy)
+    pull_from(tab, middle_at_rest(tab, atom), dx, dy)
     expect tab.count(css(".preview")) == 1
     tab.pointer_up()
   }
 
   wait(1s)
   expect tab.bounding_box("Carbon 2").x < tab.bounding_box("Carbon 1").x
-  expect tab.attribute(css(".selected"), "aria-label") == "Carbon 3"
+  expect picked(tab) == "Carbon 3"
   tab.drag("Carbon 3", "Backbone nitrogen")
   expect name_shown(tab) == "Proline"
 }
 
 test "a shaky tap only selects, and a touch that's interrupted does nothing" {
-  tab = open_sandbox()
+  tab = open_screen("Free build")
   tab.click("Add carbon")
-  pull(tab, "Alpha carbon", 4.0, 3.0)
+  pull_from(tab, middle_at_rest(tab, "Alpha carbon"), 4.0, 3.0)
   tab.pointer_up()
-  expect tab.attribute(css(".selected"), "aria-label") == "Alpha carbon"
+  expect picked(tab) == "Alpha carbon"
 
-  (x, y) = middle_of(tab, "Carbon 1")
-  tab.finger_down(css(bench_panel), x, y)
-  tab.finger_move(css(bench_panel), x + 80.0, y - 60.0)
+  slide_from(tab, middle_at_rest(tab, "Carbon 1"), 80.0, -60.0)
   expect tab.count(css(".preview")) == 1
   tab.cancel_touch()
   expect tab.count(css(".preview")) == 0 and name_shown(tab) == "Alanine"
 }
 
 test "tryptophan can be built with the keys alone" {
-  tab = open_sandbox()
+  tab = open_screen("Free build")
   five_ring = "c c c d n c c r left left left left enter"
   six_ring = "c d c c d c r left left left left left enter"
-  for key in "{five_ring} {six_ring}".split(' ') { tab.press(key) }
+  type_keys(tab, "{five_ring} {six_ring}")
   expect name_shown(tab) == "None of the twenty"
   tab.press("d")
   expect name_shown(tab) == "Tryptophan"
 }
 
 test "the keys swap, erase and undo, but not from behind the help or the gallery" {
-  tab = open_sandbox()
+  tab = open_screen("Free build")
   var names = List<Text>()
   for key in ["c", "o", "shift+s", "backspace", "ctrl+z", "ctrl+shift+z"] {
     tab.press(key)
@@ -165,15 +143,15 @@ test "the keys swap, erase and undo, but not from behind the help or the gallery
 }
 
 test "a letter that's typed in the Swap menu doesn't add an atom behind it" {
-  tab = open_sandbox()
+  tab = open_screen("Free build")
   for target in ["Add carbon", "Swap"] { tab.click(target) }
-  for key in ["o", "escape"] { tab.press(key) }
+  type_keys(tab, "o escape")
   expect name_shown(tab) == "Alanine" and not tab.is_visible("Make it oxygen")
 }
 
 test "the keys go on working after the atom that was clicked is erased" {
-  tab = open_sandbox()
+  tab = open_screen("Free build")
   for target in ["Add carbon", "Add carbon", "Carbon 2"] { tab.click(target) }
-  for key in ["backspace", "o"] { tab.press(key) }
+  type_keys(tab, "backspace o")
   expect name_shown(tab) == "Serine"
 }

@@ -1,6 +1,7 @@
 import test_tabs { BrowserTab, css, wait }
 import ../drawing/point { Point }
-import ./phone { open_phone, tap_at }
+import ../page_tests/helpers/devices { open_phone, tap_at }
+import ../page_tests/helpers/steps { build_and_check, mix_up_and_practice, practice, type_keys }
 
 with test_tabs
 
@@ -19,30 +20,19 @@ type Scene =
 fn open_scene(scene: Scene) -> BrowserTab {
   // At this height, Ask by comes to where No side chain was.
   tab = open_phone(height: if scene == :glycine { 844 } else { 800 })
-  steps: List<Text> = match scene {
-    :one_board => ["The twenty", "Practice Valine"]
-    :glycine => ["The twenty", "Practice Glycine"]
-    :built => ["Add carbon", "Add nitrogen"]
-    :two_boards | :last_board => [
-      "The twenty",
-      "Practice Glycine",
-      "Add carbon",
-      "Check",
-      "Mix-ups",
-      "Practice Alanine and glycine",
-    ]
-    :report => ["Add nitrogen", "Check"]
-    :naming_one | :naming_two => ["Name it"]
-    :naming_report => ["Name it", "Show me"]
+  match scene {
+    :one_board => practice(tab, "Valine")
+    :glycine => practice(tab, "Glycine")
+    :built => type_keys(tab, "c n")
+    :two_boards | :last_board => mix_up_and_practice(tab, "Glycine", "c", "Alanine and glycine")
+    :report => build_and_check(tab, "n")
+    :naming_one | :naming_two | :naming_report => tab.click("Name it")
   }
 
-  for target in steps { tab.click(target) }
-  if scene == :last_board {
-    for target in ["Add oxygen", "Check"] { tab.click(target) }
-  }
-
+  if scene == :last_board { build_and_check(tab, "o") }
+  if scene == :naming_report { tab.click("Show me") }
   while scene == :naming_two and tab.count(css(".pictures figure")) < 2 {
-    for key in ["w", "enter"] { tab.press(key) }
+    type_keys(tab, "w enter")
   }
 
   wait(1s)
