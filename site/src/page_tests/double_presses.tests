@@ -2,6 +2,7 @@
 import test_tabs { BrowserTab, css, open_tab, wait }
 import ../drawing/point { Point }
 import ./helpers/devices { open_phone, tap_at, tap_twice }
+import ./helpers/naming { answer_rightly, button_for, drawn, open_naming_pair }
 import ./helpers/readings { built, clues, headlines, marks }
 import ./helpers/steps {
   build_and_check, mix_up_and_practice, open_glycine_and_leucine, practice, tab_to, type_keys,
@@ -196,4 +197,44 @@ test "a held Enter on Hint is one press, and the keys go to the board once it's 
   }
 
   expect tab.is_focused(css("#board"))
+}
+
+test "a double click on Check doesn't skip the result" {
+  tab = open_tab("/")
+  tab.resize(360, 740)
+  for target in ["Add carbon", "Add nitrogen"] { tab.click(target) }
+  tab.double_click("Check")
+  expect tab.is_visible("One atom off serine.")
+}
+
+test "a held letter answers once, and a held Enter doesn't skip a report or answer a question" {
+  (tab, left, right) = open_naming_pair()
+  for (key, shown) in [
+    (left.letter.lower_ascii(), "Now name the right one"),
+    ("enter", "Yes, both are right."),
+    ("enter", "Name this side chain"),
+  ] {
+    if shown == "Yes, both are right." { tab.focus(button_for(right)) }
+    tab.key_down(key)
+    for _ in 0..3 { tab.key_repeat(key) }
+    tab.key_up(key)
+    expect tab.is_visible(shown)
+  }
+}
+
+test "a double click or tap on a name, Show me or Next doesn't go on to the next thing" {
+  set_time_limit(120s)
+  (tab, left, _) = open_naming_pair()
+  tab.resize(390, 800)
+  tap_twice(tab, button_for(left), 0ms)
+  expect tab.is_visible("Now name the right one")
+  for target in ["Show me", "Alanine A", "Glycine G", "Histidine H", "Lysine K"] {
+    wait(1s)
+    tab.double_click(target)
+    expect headlines(tab).size > 0
+    wait(1s)
+    tab.double_click("Next")
+    expect headlines(tab) == [] and not tab.is_visible("Now name the right one")
+    while drawn(tab).size == 2 { answer_rightly(tab, 1) }
+  }
 }

@@ -1,6 +1,8 @@
 // Building and answering with the keys.
 import test_tabs { css }
-import ./helpers/steps { open_glycine_and_leucine, tab_to, type_keys }
+import ./helpers/naming { counts }
+import ./helpers/readings { headlines, name_shown }
+import ./helpers/steps { open_glycine_and_leucine, open_screen, tab_to, type_keys }
 
 with test_tabs
 
@@ -51,4 +53,68 @@ test "a button that's reached with Tab does just what a click on it does, on eit
   keyboard.press("enter")
   expect keyboard.screen() == mouse.screen()
   expect keyboard.texts(css(".seat.active")) == mouse.texts(css(".seat.active"))
+}
+
+test "tryptophan can be built with the keys alone" {
+  tab = open_screen("Free build")
+  five_ring = "c c c d n c c r left left left left enter"
+  six_ring = "c d c c d c r left left left left left enter"
+  type_keys(tab, "{five_ring} {six_ring}")
+  expect name_shown(tab) == "None of the twenty"
+  tab.press("d")
+  expect name_shown(tab) == "Tryptophan"
+}
+
+test "the keys swap, erase and undo, but not from behind the help or the gallery" {
+  tab = open_screen("Free build")
+  var names = List<Text>()
+  for key in ["c", "o", "shift+s", "backspace", "ctrl+z", "ctrl+shift+z"] {
+    tab.press(key)
+    names.push(name_shown(tab))
+  }
+
+  expect names == ["Alanine", "Serine", "Cysteine", "Alanine", "Cysteine", "Alanine"]
+  tab.click("How it works")
+  tab.press("o")
+  tab.click("Close")
+  tab.click("The twenty")
+  tab.press("o")
+  tab.click("Free build")
+  expect name_shown(tab) == "Alanine"
+}
+
+test "a letter that's typed in the Swap menu doesn't add an atom behind it" {
+  tab = open_screen("Free build")
+  for target in ["Add carbon", "Swap"] { tab.click(target) }
+  type_keys(tab, "o escape")
+  expect name_shown(tab) == "Alanine" and not tab.is_visible("Make it oxygen")
+}
+
+test "the keys go on working after the atom that was clicked is erased" {
+  tab = open_screen("Free build")
+  for target in ["Add carbon", "Add carbon", "Carbon 2"] { tab.click(target) }
+  type_keys(tab, "backspace o")
+  expect name_shown(tab) == "Serine"
+}
+
+test "a letter does nothing during a report, or with Ctrl, or in the help" {
+  tab = open_screen("Name it")
+  tab.press("ctrl+c")
+  tab.click("How it works")
+  tab.press("c")
+  tab.click("Close")
+  tab.click("Show me")
+  tab.press("c")
+  expect headlines(tab)[0].starts_with("This is") and counts(tab)[0] == "19 first showings left"
+}
+
+test "Enter goes on wherever the focus is, except on the help's button" {
+  tab = open_screen("Name it")
+  tab.click("Show me")
+  tab.press_in("How it works", "enter")
+  tab.click("Close")
+  expect headlines(tab).size == 1
+  tab.click(css(".report h2"))
+  tab.press("enter")
+  expect tab.is_visible("Name this side chain")
 }

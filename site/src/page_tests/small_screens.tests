@@ -82,3 +82,29 @@ test "on a touch phone no question, clue or message covers a button, or shrinks 
   expect tab.is_visible("Show me the other")
   expect_buttons_uncovered(tab, height)
 }
+
+test "every screen fits a phone, and the tools and Check are in view together" {
+  tab = open_tab("/")
+  tab.resize(360, 740)
+  tab.click("No side chain")
+  for target in [
+    "Name it",
+    "The twenty",
+    "Free build",
+    "Drill",
+    "Mix-ups",
+    "Practice Serine and glycine",
+  ] {
+    tab.click(target)
+    expect not tab.overflows_horizontally(css("html"))
+  }
+
+  (erase, check) = (tab.bounding_box("Erase"), tab.bounding_box("Check"))
+  expect erase.y + erase.height < check.y and check.y + check.height <= 740.0
+}
+
+test "all five tabs are in view on a narrow phone" {
+  tab = open_tab("/")
+  tab.resize(each(320, 360, 375), 740)
+  expect not tab.overflows_horizontally(css("[role=tablist]"))
+}

@@ -133,7 +133,7 @@ view Summary(run: Run, on.practice: Acid) {
 }
 
 // All that a screen reader is told of a picture.
-fn atoms_and_bonds(structure: Structure) -> Text {
+pub fn atoms_and_bonds(structure: Structure) -> Text {
   if structure.bonds.is_empty() { return "Alpha carbon, with no atom beyond the backbone." }
   structure.bonds.map(bond => "{bond_name(structure, bond)}.").join(" ")
 }

@@ -30,3 +30,6 @@ pub fn recorded(tab: BrowserTab) -> (List<Text>, List<Text>) {
   tab.click("Mix-ups")
   (shaky, tab.texts(css(".mix-up footer span")))
 }
+
+// What Free build calls the side chain on its board.
+pub fn name_shown(tab: BrowserTab) -> Text { asked(tab).join("") }

@@ -1,11 +1,9 @@
-import test_tabs { BrowserTab, css, wait }
-import ../page_tests/helpers/devices { middle_at_rest, pull_from, slide_from }
-import ../page_tests/helpers/readings { asked, picked }
-import ../page_tests/helpers/steps { open_screen, type_keys }
+// Free build, and the tools that it shares with the Drill.
+import test_tabs { css }
+import ./helpers/readings { name_shown }
+import ./helpers/steps { open_screen, type_keys }
 
 with test_tabs
-
-fn name_shown(tab: BrowserTab) -> Text { asked(tab).join("") }
 
 test "the buttons build a side chain, which is named as it grows" {
   tab = open_screen("Free build")
@@ -82,76 +80,4 @@ test "a wrong element with a wrong bond of its own is one atom off here too" {
   expect tab.texts(css(".ranking .note"))[names.find("Methionine") else -1] == "1 atom off"
   tab.click(css(".ranking .name", text: "Methionine"))
   expect tab.is_visible("Yours has a carbon where methionine has a sulfur.")
-}
-
-test "a drag grows a carbon in the open, and bonds to an atom that it ends on" {
-  tab = open_screen("Free build")
-  for (atom, dx, dy) in [
-    ("Alpha carbon", 0.0, -90.0), ("Carbon 1", -90.0, -50.0), ("Carbon 2", -90.0, 50.0),
-  ] {
-    pull_from(tab, middle_at_rest(tab, atom), dx, dy)
-    expect tab.count(css(".preview")) == 1
-    tab.pointer_up()
-  }
-
-  wait(1s)
-  expect tab.bounding_box("Carbon 2").x < tab.bounding_box("Carbon 1").x
-  expect picked(tab) == "Carbon 3"
-  tab.drag("Carbon 3", "Backbone nitrogen")
-  expect name_shown(tab) == "Proline"
-}
-
-test "a shaky tap only selects, and a touch that's interrupted does nothing" {
-  tab = open_screen("Free build")
-  tab.click("Add carbon")
-  pull_from(tab, middle_at_rest(tab, "Alpha carbon"), 4.0, 3.0)
-  tab.pointer_up()
-  expect picked(tab) == "Alpha carbon"
-
-  slide_from(tab, middle_at_rest(tab, "Carbon 1"), 80.0, -60.0)
-  expect tab.count(css(".preview")) == 1
-  tab.cancel_touch()
-  expect tab.count(css(".preview")) == 0 and name_shown(tab) == "Alanine"
-}
-
-test "tryptophan can be built with the keys alone" {
-  tab = open_screen("Free build")
-  five_ring = "c c c d n c c r left left left left enter"
-  six_ring = "c d c c d c r left left left left left enter"
-  type_keys(tab, "{five_ring} {six_ring}")
-  expect name_shown(tab) == "None of the twenty"
-  tab.press("d")
-  expect name_shown(tab) == "Tryptophan"
-}
-
-test "the keys swap, erase and undo, but not from behind the help or the gallery" {
-  tab = open_screen("Free build")
-  var names = List<Text>()
-  for key in ["c", "o", "shift+s", "backspace", "ctrl+z", "ctrl+shift+z"] {
-    tab.press(key)
-    names.push(name_shown(tab))
-  }
-
-  expect names == ["Alanine", "Serine", "Cysteine", "Alanine", "Cysteine", "Alanine"]
-  tab.click("How it works")
-  tab.press("o")
-  tab.click("Close")
-  tab.click("The twenty")
-  tab.press("o")
-  tab.click("Free build")
-  expect name_shown(tab) == "Alanine"
-}
-
-test "a letter that's typed in the Swap menu doesn't add an atom behind it" {
-  tab = open_screen("Free build")
-  for target in ["Add carbon", "Swap"] { tab.click(target) }
-  type_keys(tab, "o escape")
-  expect name_shown(tab) == "Alanine" and not tab.is_visible("Make it oxygen")
-}
-
-test "the keys go on working after the atom that was clicked is erased" {
-  tab = open_screen("Free build")
-  for target in ["Add carbon", "Add carbon", "Carbon 2"] { tab.click(target) }
-  type_keys(tab, "backspace o")
-  expect name_shown(tab) == "Serine"
 }
