@@ -1,8 +1,8 @@
 // A double click, a double tap or a held key is one press.
 import test_tabs { BrowserTab, css, open_tab, wait }
 import ../drawing/point { Point }
-import ./helpers/devices { open_phone, tap_at, tap_twice }
-import ./helpers/naming { answer_rightly, button_for, drawn, open_naming_pair }
+import ./helpers/devices { Device, open_on, tap_at, tap_twice }
+import ./helpers/naming { answer_rightly, button_for, drawn, misname_to_pair }
 import ./helpers/readings { built, clues, headlines, marks }
 import ./helpers/steps {
   build_and_check, mix_up_and_practice, open_glycine_and_leucine, practice, tab_to, type_keys,
@@ -11,8 +11,8 @@ import ./helpers/steps {
 with test_tabs
 
 // Both boards are empty, and glycine's is on the right and active.
-fn open_alanine_and_glycine_on_phone() -> BrowserTab {
-  tab = open_phone()
+fn open_alanine_and_glycine_on_touch_phone() -> BrowserTab {
+  tab = open_on(:touch_phone)
   mix_up_and_practice(tab, "Glycine", "c", "Alanine and glycine")
   tab.tap("Your side chain for Glycine")
   tab
@@ -32,7 +32,7 @@ type Scene =
 
 fn open_scene(scene: Scene) -> BrowserTab {
   // At this height, Ask by comes to where No side chain was.
-  tab = open_phone(height: if scene == :glycine { 844 } else { 800 })
+  tab = open_on(:touch_phone, height: if scene == :glycine { 844 } else { 800 })
   match scene {
     :one_board => practice(tab, "Valine")
     :glycine => practice(tab, "Glycine")
@@ -94,7 +94,7 @@ test "for half a second after a tap has moved things on, another on that button 
 
 test "two taps on No side chain within half a second answer only one board of a pair" {
   (gap, apart) = each((450ms, 0.0), (200ms, 25.0))
-  tab = open_alanine_and_glycine_on_phone()
+  tab = open_alanine_and_glycine_on_touch_phone()
   tap_twice(tab, "No side chain", gap, apart: apart)
   expect marks(tab) == ("", "Checked") and headlines(tab) == []
   expect tab.texts(css(".seat.active h2")) == ["Alanine Ala · A"]
@@ -105,15 +105,14 @@ test "two taps on No side chain within half a second answer only one board of a 
 }
 
 test "a later tap on No side chain answers the other board" {
-  tab = open_alanine_and_glycine_on_phone()
+  tab = open_alanine_and_glycine_on_touch_phone()
   tap_twice(tab, "No side chain", each(550ms, 1s))
   expect headlines(tab) == ["That's glycine, not alanine.", "Yes, that's glycine."]
 }
 
 test "a double tap on Hint is one press, and a later tap is another" {
-  tab = open_tab("/")
+  tab = open_on(each(Device.all))
   practice(tab, "Valine")
-  tab.resize(390, 800)
   for atoms in ["", "C"] {
     tap_twice(tab, "Hint", 0ms)
     expect clues(tab).size == 1 and built(tab) == atoms
@@ -165,7 +164,7 @@ test "a double click that disables Hint still leaves the keys with the board" {
   expect headlines(tab) == ["Yes, that's alanine."]
 }
 
-test "Show me the other doesn't push No side chain from under a second click, or Check off a phone" {
+test "Show me the other doesn't push No side chain from under a second click, or Check out of view" {
   tab = open_glycine_and_leucine()
   tab.resize(each(320, 390, 1280), 800)
   before = tab.bounding_box("No side chain")
@@ -200,15 +199,15 @@ test "a held Enter on Hint is one press, and the keys go to the board once it's 
 }
 
 test "a double click on Check doesn't skip the result" {
-  tab = open_tab("/")
-  tab.resize(360, 740)
+  tab = open_on(each(Device.all), width: 360, height: 740)
   for target in ["Add carbon", "Add nitrogen"] { tab.click(target) }
   tab.double_click("Check")
   expect tab.is_visible("One atom off serine.")
 }
 
 test "a held letter answers once, and a held Enter doesn't skip a report or answer a question" {
-  (tab, left, right) = open_naming_pair()
+  tab = open_tab("/")
+  (left, right) = misname_to_pair(tab)
   for (key, shown) in [
     (left.letter.lower_ascii(), "Now name the right one"),
     ("enter", "Yes, both are right."),
@@ -224,8 +223,8 @@ test "a held letter answers once, and a held Enter doesn't skip a report or answ
 
 test "a double click or tap on a name, Show me or Next doesn't go on to the next thing" {
   set_time_limit(120s)
-  (tab, left, _) = open_naming_pair()
-  tab.resize(390, 800)
+  tab = open_on(each(Device.all))
+  (left, _) = misname_to_pair(tab)
   tap_twice(tab, button_for(left), 0ms)
   expect tab.is_visible("Now name the right one")
   for target in ["Show me", "Alanine A", "Glycine G", "Histidine H", "Lysine K"] {

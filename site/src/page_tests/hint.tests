@@ -1,5 +1,6 @@
 // What Hint gives, and what that counts as.
 import test_tabs { css, open_tab }
+import ./helpers/devices { Device, open_on }
 import ./helpers/readings { asked, built, clues, headlines, legend, marks }
 import ./helpers/steps { answer, play_to_serine_and_cysteine, practice, practice_pair, type_keys }
 
@@ -105,9 +106,8 @@ test "a pair that's built with a hint isn't settled" {
   expect tab.is_visible("They'll come back together, for you to build with no help.")
 }
 
-test "the welcome mentions Hint even on a phone, and makes way for one" {
-  tab = open_tab("/")
-  tab.resize(each(390, 1280), 800)
+test "the welcome mentions Hint even on a small screen, and makes way for one" {
+  tab = open_on(each(Device.all), width: each(390, 1280))
   expect tab.screen().contains("If you're stuck, press Hint or Show me.")
   for _ in 0..2 {
     tab.click("Hint")

@@ -1,7 +1,7 @@
 // A round of Name it: its picture, its names and its report.
-import test_tabs { css }
+import test_tabs { css, open_tab }
 import ./helpers/naming {
-  button_for, counts, drawn, finish_run, open_naming_pair, play_up_to, summary, type_name,
+  button_for, counts, drawn, finish_run, misname_to_pair, play_up_to, summary, type_name,
 }
 import ./helpers/readings { headlines }
 import ./helpers/steps { open_screen, type_keys }
@@ -50,7 +50,8 @@ test "a wrong name draws both, with their differences in amber" {
 }
 
 test "neither of a pair is judged until both are named" {
-  (tab, left, right) = open_naming_pair()
+  tab = open_tab("/")
+  (left, right) = misname_to_pair(tab)
   type_name(tab, right)
   expect tab.is_visible("Now name the right one") and tab.is_visible("You said {right.name}")
   expect headlines(tab) == [] and tab.count(css(".names button:disabled")) == 0
@@ -59,7 +60,8 @@ test "neither of a pair is judged until both are named" {
 }
 
 test "Show me gives both of a pair if neither has been named" {
-  (tab, left, right) = open_naming_pair()
+  tab = open_tab("/")
+  (left, right) = misname_to_pair(tab)
   tab.click("Show me")
   expect headlines(tab) == ["This is {left.name}.", "This is {right.name}."]
 }

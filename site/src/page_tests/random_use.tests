@@ -1,6 +1,6 @@
 // Random clicks, keys and reloads.
 import test_tabs { open_tab }
-import ./helpers/naming { open_naming_pair }
+import ./helpers/naming { misname_to_pair }
 
 with test_tabs
 
@@ -12,6 +12,7 @@ test "random use never breaks the page" {
 
 test "random use of Name it never breaks the page" {
   set_time_limit(120s)
-  (tab, _, _) = open_naming_pair()
+  tab = open_tab("/")
+  _ = misname_to_pair(tab)
   tab.run_random_steps(80)
 }

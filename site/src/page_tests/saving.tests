@@ -2,7 +2,7 @@
 import test_tabs { css, open_tab }
 import ../naming/question { another }
 import ./helpers/naming {
-  answer_rightly, counts, drawn, mix_ups, open_naming_pair, play_up_to, play_up_to_pair, type_name,
+  answer_rightly, counts, drawn, misname_to_pair, mix_ups, play_up_to, play_up_to_pair, type_name,
 }
 import ./helpers/readings { asked }
 import ./helpers/steps { answer, open_screen, type_keys }
@@ -40,7 +40,8 @@ test "a reload before any answer shows the same picture" {
 }
 
 test "two tabs share one run, and a left one's name doesn't outlive its round" {
-  (first, left, right) = open_naming_pair()
+  first = open_tab("/")
+  (left, right) = misname_to_pair(first)
   second = open_screen("Name it")
   type_name(second, right)
   for acid in [left, right] { type_name(first, acid) }

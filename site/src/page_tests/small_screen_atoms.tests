@@ -1,6 +1,6 @@
 // How large a pair's atoms are on a small screen.
-import test_tabs { BrowserTab, css, open_tab, wait }
-import ./helpers/devices { middle_at_rest, pull_from }
+import test_tabs { BrowserTab, css, wait }
+import ./helpers/devices { Device, middle_at_rest, open_on, pull_from }
 import ./helpers/steps { mix_up_and_practice, type_keys }
 
 with test_tabs
@@ -26,21 +26,19 @@ fn least_atom_width(tab: BrowserTab) -> F64 {
   widths.min_by(it => it) else panic("the backbone has two")
 }
 
-test "on a phone, serine's atoms are 24 pixels across beside cysteine" {
-  tab = open_tab("/")
-  tab.resize(390, 844)
+test "on a small screen, serine's atoms are 24 pixels across beside cysteine" {
+  tab = open_on(each(Device.all), height: 844)
   mix_up_and_practice(tab, "Serine", "c s", "Serine and cysteine")
   tab.press("o")
   wait(1s)
   expect tab.bounding_box(css(".oxygen .sphere")).width >= 24.0
 }
 
-test "on a phone, any two atoms are 24 pixels across, and no side chain is cut off" {
+test "on a small screen, any two atoms are 24 pixels across, and no side chain is cut off" {
   set_time_limit(120s)
 
   // Arginine's clue is the longest, and takes its room from both boards.
-  tab = open_tab("/")
-  tab.resize(390, each(600, 844))
+  tab = open_on(each(Device.all), height: each(600, 844))
   mix_up_and_practice(tab, "Arginine", "c", "Alanine and arginine")
   expect least_atom_width(tab) >= 24.0
   for keys in ["c", "c o", "c left left s", "right c c"] {
@@ -53,10 +51,9 @@ test "on a phone, any two atoms are 24 pixels across, and no side chain is cut o
   _ = least_atom_width(tab)
 }
 
-test "on a phone, two atoms that are dragged out sideways are still 24 pixels across" {
+test "on a small screen, two atoms that are dragged out sideways are still 24 pixels across" {
   (start, dx) = each(("Backbone nitrogen", -35.0), ("Alpha carbon", 35.0))
-  tab = open_tab("/")
-  tab.resize(390, 844)
+  tab = open_on(each(Device.all), height: 844)
   mix_up_and_practice(tab, "Glycine", "c c c left c", "Glycine and leucine")
   for (atom, dy) in [(start, if dx < 0.0 { 0.0 } else { -20.0 }), ("Carbon 1", 0.0)] {
     pull_from(tab, middle_at_rest(tab, css(`#board [aria-label="` + atom + `"]`)), dx, dy)

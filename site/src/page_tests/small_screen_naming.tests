@@ -2,9 +2,8 @@
 import test_tabs { BoundingBox, BrowserTab, css }
 import ../drawing/point { Point, full_turn }
 import ../naming/question { another }
-import ./helpers/devices { middle }
+import ./helpers/devices { Device, middle, open_on }
 import ./helpers/naming { drawn, type_name }
-import ./helpers/steps { open_screen }
 
 with test_tabs
 
@@ -55,10 +54,11 @@ fn measure(tab: BrowserTab, picture: Str) -> (Int, Bool) {
   ((notches.round().to_int() else panic("it's small")).floor_mod(12), is_mirrored)
 }
 
-test "on a phone, every question fits without scrolling, however its pictures are turned" {
+test "on a small screen, every question fits without scrolling, however its pictures are turned" {
   set_time_limit(180s)
-  tab = open_screen("Name it")
-  tab.resize(390, 800)
+  device = each(Device.all)
+  tab = open_on(device)
+  tab.click("Name it")
   window = BoundingBox { x: 0.0, y: 0.0, width: 390.0, height: 800.0 }
   var poses = Set<(Int, Bool)>()
 
@@ -69,7 +69,9 @@ test "on a phone, every question fits without scrolling, however its pictures ar
       poses.add(measure(tab, ".pictures figure:nth-child({side + 1}) svg"))
       expect tab.bounding_boxes(css(".question svg, .question button"))
         .all(it => is_inside(it, window))
-      expect tab.bounding_box(css("html")).height <= 800.0
+
+      // On a touch phone the margin under the question is out of view, so the page can scroll.
+      if device == :narrow_window { expect tab.bounding_box(css("html")).height <= 800.0 }
       expect not tab.overflows_horizontally(css("html, .names button, [role=tablist]"))
       type_name(tab, another(acid))
     }

@@ -1,7 +1,7 @@
 // Whether a press on a board is a tap or a drag, and what each does.
 import test_tabs { BrowserTab, css, wait }
 import ../drawing/point { Point }
-import ./helpers/devices { middle_at_rest, open_phone, pull_from, slide_from, tap_at }
+import ./helpers/devices { middle_at_rest, open_on, pull_from, slide_from, tap_at }
 import ./helpers/readings { built, marks, name_shown, picked }
 import ./helpers/steps { open_screen, play_to_serine_and_cysteine, type_keys }
 
@@ -9,7 +9,7 @@ with test_tabs
 
 // Checks serine's board of a pair, and then touches it `left` pixels left of its carbon's middle.
 fn touch_checked_serine(left: F64, slide: F64) -> BrowserTab {
-  tab = open_phone()
+  tab = open_on(:touch_phone)
   play_to_serine_and_cysteine(tab)
   for target in ["Add oxygen", "Check"] { tab.tap(target) }
   carbon = middle_at_rest(tab, "Carbon 1")
@@ -63,7 +63,7 @@ test "a shaky tap only selects, and a touch that's interrupted does nothing" {
 const first_bond = "Single bond from Alpha carbon to Carbon 1"
 
 fn open_free_build() -> BrowserTab {
-  tab = open_phone()
+  tab = open_on(:touch_phone)
   tab.set_reduced_motion(true)
   tab.set_frame_rate(4)
   tab.click("Free build")

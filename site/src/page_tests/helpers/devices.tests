@@ -2,11 +2,14 @@
 import test_tabs { BoundingBox, BrowserTab, css, open_blank_tab, wait }
 import ../../drawing/point { Point }
 
-// The page can tell that this is a touch screen, which makes its buttons taller.
-pub fn open_phone(height: Int = 800, browser: Str = "tab") -> BrowserTab {
-  tab = open_blank_tab(browser: browser)
-  tab.add_touch_screen()
-  tab.resize(390, height)
+// A narrow window has a mouse. A touch phone's buttons are taller, so what fits the one may not fit
+// the other. A test's title names its device, or says "a small screen" if it tries both.
+pub type Device = narrow_window | touch_phone
+
+pub fn open_on(device: Device, width: Int = 390, height: Int = 800) -> BrowserTab {
+  tab = open_blank_tab()
+  if device == :touch_phone { tab.add_touch_screen() }
+  tab.resize(width, height)
   tab.visit("/")
   tab
 }

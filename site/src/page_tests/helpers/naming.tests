@@ -3,7 +3,6 @@ import test_tabs { BrowserTab, css }
 import ../../chemistry/acids { Acid }
 import ../../naming/question { another }
 import ../../views/name_it { atoms_and_bonds }
-import ./steps { open_screen }
 
 // Works out what the question draws, from left to right, by what a screen reader is told.
 pub fn drawn(tab: BrowserTab) -> List<Acid> {
@@ -70,10 +69,10 @@ pub fn finish_run(tab: BrowserTab) -> Int {
   rounds
 }
 
-pub fn open_naming_pair() -> (BrowserTab, Acid, Acid) {
-  tab = open_screen("Name it")
+// Goes to Name it, misnames the first picture, and plays on until it returns in a pair.
+pub fn misname_to_pair(tab: BrowserTab) -> (Acid, Acid) {
+  tab.click("Name it")
   type_name(tab, another(drawn(tab)[0]))
   tab.press("enter")
-  (left, right) = play_up_to_pair(tab)
-  (tab, left, right)
+  play_up_to_pair(tab)
 }
