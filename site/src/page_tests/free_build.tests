@@ -1,9 +1,11 @@
 // Free build, and the tools that it shares with the Drill.
-import test_tabs { css }
-import ./helpers/readings { name_shown }
+import test_tabs { BrowserTab, css }
+import ./helpers/readings { built, name_shown }
 import ./helpers/steps { open_screen, type_keys }
 
 with test_tabs
+
+fn refusals(tab: BrowserTab) -> List<Text> { tab.texts(css(".refused .advice")) }
 
 test "the buttons build a side chain, which is named as it grows" {
   tab = open_screen("Free build")
@@ -41,8 +43,7 @@ test "the Ring button closes proline, and Restart can be undone" {
 test "an impossible bond is refused with a reason, which goes at the next move" {
   tab = open_screen("Free build")
   for target in ["Add carbon", "Add oxygen", "Double", "Add carbon"] { tab.click(target) }
-  expect tab.texts(css(".refused .advice"))
-    == ["Oxygen can only make 2 bonds, and a double bond counts as two."]
+  expect refusals(tab) == ["Oxygen can only make 2 bonds, and a double bond counts as two."]
   expect tab.texts(css(".ball")) == ["Cα", "N", "C", "O"]
   tab.click("Erase")
   expect tab.count(css(".refused")) == 0 and name_shown(tab) == "Alanine"
@@ -80,4 +81,50 @@ test "a wrong element with a wrong bond of its own is one atom off here too" {
   expect tab.texts(css(".ranking .note"))[names.find("Methionine") else -1] == "1 atom off"
   tab.click(css(".ranking .name", text: "Methionine"))
   expect tab.is_visible("Yours has a carbon where methionine has a sulfur.")
+}
+
+test "the backbone can't be changed or overfilled, and a side chain stops at 14 atoms" {
+  tab = open_screen("Free build")
+  tab.press("d")
+  expect refusals(tab) == ["Add an atom first, and then you can double its bond."]
+  tab.press("backspace")
+  expect refusals(tab) == ["The backbone is the same in all twenty, so it can't be changed."]
+  for carbons in ["C", "CC", "CC"] {
+    expect refusals(tab) != ["That backbone atom has no bonds to spare."]
+    tab.click("Alpha carbon")
+    tab.press("c")
+    expect built(tab) == carbons
+  }
+
+  expect refusals(tab) == ["That backbone atom has no bonds to spare."]
+  tab.click("Restart")
+  for _ in 0..15 { tab.press("c") }
+  expect built(tab) == "C".repeat(14)
+  expect refusals(tab) == ["That's plenty. The largest real side chain has 10 atoms."]
+}
+
+test "Escape calls off a ring" {
+  tab = open_screen("Free build")
+  type_keys(tab, "c c c r escape")
+  tab.click("Backbone nitrogen")
+  expect tab.count(css(".stick")) == 3 and name_shown(tab) == "None of the twenty"
+}
+
+test "an exact match is put beside it with nothing marked, and no key" {
+  tab = open_screen("Free build")
+  type_keys(tab, "c o")
+  tab.click(css(".ranking li:first-child button"))
+  expect tab.is_visible("They have the same atoms and the same connections.")
+  expect tab.count(css(".marked")) == 0 and tab.count(css(".ring-key")) == 0
+}
+
+test "Double takes the bond that was last changed, even if a neighbor doubled it" {
+  tab = open_screen("Free build")
+  type_keys(tab, "c c c c")
+  tab.click("Carbon 2")
+  tab.press("d")
+  expect tab.name_of(css(".double")) == "Double bond from Carbon 2 to Carbon 3"
+  tab.click("Carbon 3")
+  tab.press("d")
+  expect tab.count(css(".double")) == 0
 }

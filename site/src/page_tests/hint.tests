@@ -1,8 +1,10 @@
 // What Hint gives, and what that counts as.
-import test_tabs { css, open_tab }
+import test_tabs { css, open_tab, wait }
 import ./helpers/devices { Device, open_on }
-import ./helpers/readings { asked, built, clues, headlines, legend, marks }
-import ./helpers/steps { answer, play_to_serine_and_cysteine, practice, practice_pair, type_keys }
+import ./helpers/readings { asked, built, clues, consequences, headlines, legend, marks }
+import ./helpers/steps {
+  answer, build_and_check, play_to_serine_and_cysteine, practice, practice_pair, type_keys,
+}
 
 with test_tabs
 
@@ -129,4 +131,17 @@ test "Name it and Free build have no Hint" {
   expect tab.is_visible("Hint")
   tab.click(each("Name it", "Free build"))
   expect not tab.is_visible("Hint")
+}
+
+test "Practice forgets the hints of a round that it replaces" {
+  tab = open_tab("/")
+  practice(tab, "Leucine")
+  tab.click("Hint")
+  wait(1s)
+  tab.click("Hint")
+  expect tab.texts(css(".clue b")) == ["2 of 4 atoms given."]
+  practice(tab, "Leucine")
+  expect (clues(tab), built(tab)) == ([], "")
+  build_and_check(tab, "c c c left c")
+  expect consequences(tab) == ["Once more from memory, and it counts as known."]
 }

@@ -1,9 +1,10 @@
 // A round of Name it: its picture, its names and its report.
 import test_tabs { css, open_tab }
+import ../naming/question { another }
 import ./helpers/naming {
   button_for, counts, drawn, finish_run, misname_to_pair, play_up_to, summary, type_name,
 }
-import ./helpers/readings { headlines }
+import ./helpers/readings { consequences, headlines }
 import ./helpers/steps { open_screen, type_keys }
 
 with test_tabs
@@ -64,6 +65,7 @@ test "Show me gives both of a pair if neither has been named" {
   (left, right) = misname_to_pair(tab)
   tab.click("Show me")
   expect headlines(tab) == ["This is {left.name}.", "This is {right.name}."]
+  expect consequences(tab) == ["It was on the left.", "It was on the right."]
 }
 
 test "after Show me, serine returns alone with four names that work" {
@@ -85,4 +87,33 @@ test "after Show me, serine returns alone with four names that work" {
   expect summary(tab) == ["19 of 20 on sight", "Serine S"]
   tab.click("Mix-ups")
   expect tab.is_visible("No mix-ups yet")
+}
+
+test "a first showing's report says whether it will come back, and how" {
+  tab = open_screen("Name it")
+  type_name(tab, drawn(tab)[0])
+  expect consequences(tab) == ["You named it on sight."]
+  for target in ["Next", "Show me"] { tab.click(target) }
+  expect consequences(tab) == ["It will come back soon, with four names to choose from."]
+  tab.click("Next")
+  type_name(tab, another(drawn(tab)[0]))
+  expect consequences(tab) == ["The two will come back side by side."]
+}
+
+test "a return that's alone says that it was the second look" {
+  tab = open_screen("Name it")
+  [missed] = drawn(tab) else panic("it's a first showing")
+  for target in ["Show me", "Next"] { tab.click(target) }
+  _ = play_up_to(tab, missed)
+  if each(true, false) { type_name(tab, missed) } else { tab.click("Show me") }
+  expect consequences(tab) == ["That was its second look in this run."]
+}
+
+test "a pair that's named rightly gets one report, which draws both" {
+  tab = open_tab("/")
+  (left, right) = misname_to_pair(tab)
+  for acid in [left, right] { type_name(tab, acid) }
+  expect headlines(tab) == ["Yes, both are right."]
+  expect consequences(tab) == ["You told them apart on sight."]
+  expect tab.texts(css(".contrast.even figcaption")) == [left.label, right.label]
 }

@@ -114,3 +114,13 @@ test "a structure that's far off is named for whatever it's near" {
   build_and_check(tab, "c s c c")
   expect headlines(tab) == ["Not valine, but one atom off methionine."]
 }
+
+test "an open chain can share all of a ring's atoms, and then nothing is marked" {
+  tab = open_tab("/")
+  practice(tab, "Phenylalanine")
+  build_and_check(tab, "c c c c c c c")
+  expect headlines(tab) == ["That isn't phenylalanine."]
+  expect tab.is_visible("Both have 7 carbons, but they're bonded differently.")
+  expect tab.count(css(".marked")) == 0
+  expect tab.texts(css(".ranking li:first-child span")) == ["Phenylalanine", "7 of 7 atoms"]
+}

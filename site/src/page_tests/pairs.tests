@@ -1,7 +1,9 @@
 // Mix-ups, and the pairs that come back side by side.
 import test_tabs { css, open_tab }
-import ./helpers/readings { asked, headlines }
-import ./helpers/steps { answer, practice, practice_pair, type_keys }
+import ./helpers/readings { asked, consequences, headlines }
+import ./helpers/steps {
+  answer, build_and_check, mix_up_and_practice, practice, practice_pair, type_keys,
+}
 
 with test_tabs
 
@@ -54,4 +56,27 @@ test "the tools go to whichever board of a pair was last clicked" {
   expect tab.count(css(".bare")) == 1 and tab.count(css(".report")) == 0
   for target in ["Add oxygen", "Check"] { tab.click(target) }
   expect tab.is_visible("Yes, both are right.")
+}
+
+test "a mix-up's pictures are captioned with both names, and both of its pair can be shown" {
+  tab = open_tab("/")
+  build_and_check(tab, "c s")
+  expect tab.texts(css(".contrast figcaption")) == ["Yours, which is cysteine", "Serine"]
+  practice_pair(tab, "Serine and cysteine")
+  expect tab.texts(css(".pair-notice")) == ["You've mixed these two up. Build them side by side."]
+  tab.click("Show me both")
+  expect headlines(tab) == ["Here are serine and cysteine."]
+  expect consequences(tab) == ["They'll come back, with help."]
+}
+
+test "Enter hands in both boards once each has an answer, even one that's half built" {
+  tab = open_tab("/")
+  mix_up_and_practice(tab, "Cysteine", "c o", "Serine and cysteine")
+  tab.press("c")
+  tab.click("Your side chain for Cysteine")
+  build_and_check(tab, "s")
+  expect headlines(tab) == ["That's alanine, not serine.", "Yes, that's cysteine."]
+  tab.click("Mix-ups")
+  expect tab.texts(css(".mix-up h2, .mix-up .times"))
+    == ["Serine and cysteine", "1 mix-up", "Serine and alanine", "1 mix-up"]
 }

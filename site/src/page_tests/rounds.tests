@@ -1,6 +1,6 @@
 // Answering one board of the Drill, and what comes back afterward.
 import test_tabs { css, open_tab }
-import ./helpers/readings { asked, clues }
+import ./helpers/readings { asked, built, clues, consequences, headlines }
 import ./helpers/steps { answer, build_and_check, keys_for, practice, type_keys }
 
 with test_tabs
@@ -75,4 +75,21 @@ test "someone who knows them all is right every time, and is told so" {
   }
 
   expect tab.is_visible("You know all twenty!") and tab.count(css(".tiles .known")) == 20
+}
+
+test "a report says how near one is to being known, and that a tiny one returns with just a clue" {
+  tab = open_tab("/")
+  build_and_check(tab, "c o")
+  expect headlines(tab) == ["Yes, that's serine."]
+  expect consequences(tab) == ["Once more from memory, and it counts as known."]
+  practice(tab, "Serine")
+  build_and_check(tab, "c o")
+  expect consequences(tab) == ["You know this one."]
+
+  practice(tab, "Alanine")
+  tab.click("Show me")
+  expect headlines(tab) == ["This is alanine."]
+  expect consequences(tab) == ["It will come back soon, with a clue."]
+  practice(tab, "Alanine")
+  expect (clues(tab), built(tab)) == (["The smallest branch that's still a branch."], "")
 }

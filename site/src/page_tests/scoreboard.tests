@@ -61,3 +61,11 @@ test "nothing on the screen names an amino acid that's asked by its letter with 
     }
   }
 }
+
+test "Start over keeps the choice of Ask by" {
+  tab = open_tab("/")
+  practice(tab, "Leucine")
+  build_and_check(tab, "c c c left c")
+  for target in ["Letters", "Start over", "Forget it all"] { tab.click(target) }
+  expect asked(tab) == ["S"] and tab.texts(css("[aria-pressed=true]")) == ["Letters"]
+}

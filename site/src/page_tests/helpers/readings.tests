@@ -21,6 +21,9 @@ pub fn marks(tab: BrowserTab) -> (Text, Text) {
 
 pub fn headlines(tab: BrowserTab) -> List<Text> { tab.texts(css(".report h2")) }
 
+// The second line of each report.
+pub fn consequences(tab: BrowserTab) -> List<Text> { tab.texts(css(".report hgroup p")) }
+
 pub fn legend(tab: BrowserTab) -> List<Text> { tab.texts(css(".legend li")) }
 
 // Goes on from a report, and returns the letters that are shaky and what Mix-ups says of its pairs.
