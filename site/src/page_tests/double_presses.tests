@@ -237,3 +237,19 @@ test "a double click or tap on a name, Show me or Next doesn't go on to the next
     while drawn(tab).size == 2 { answer_rightly(tab, 1) }
   }
 }
+
+test "a second Enter on the left one's name doesn't give it to the right one too" {
+  tab = open_tab("/")
+  (left, _) = misname_to_pair(tab)
+  tab.focus(button_for(left))
+  type_keys(tab, "enter enter")
+  expect tab.is_visible("Now name the right one") and headlines(tab) == []
+}
+
+test "a second tap on Check in a pair only says that the other board is empty" {
+  tab = open_alanine_and_glycine_on_touch_phone()
+  tab.press("c")
+  tap_twice(tab, "Check", 200ms)
+  expect marks(tab) == ("", "Checked") and headlines(tab) == []
+  expect tab.is_visible("Nothing is built yet. If that's your answer, press No side chain.")
+}

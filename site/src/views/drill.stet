@@ -6,9 +6,9 @@ import ../learning/answer { Question }
 import ../learning/round { Attempt, Round }
 import ../session
 import ./board { Board, Guidance }
+import ./presses
 import ./report { Reports }
 import ./scoreboard { Scoreboard }
-import ./taps
 import ./toolbar { Toolbar }
 
 // In pixels. drill.css calls it 40rem.
@@ -29,13 +29,6 @@ pub view Drill() {
 }
 
 view Workbench(round: Round) {
-  // After a click the keys go back to the board. Someone who tabbed to Hint keeps their place, for
-  // as long as it can be pressed.
-  fn hint(event: PointerEvent) {
-    if taps.count_press(event) { session.hint() }
-    if event.click_count > 0 or not session.round.can_hint() { Window.focus("board") }
-  }
-
   <section class="workbench panel" class.pair={round.is_pair()}>
     if round.is_pair() {
       <p class="pair-notice">"You've mixed these two up. Build them side by side."</p>
@@ -52,40 +45,41 @@ view Workbench(round: Round) {
     </div>
     <Guidance bench={round.bench()} nudge={nudge(round)}/>
     <Toolbar bench={round.bench()} on.command={session.run(value)}/>
-    <footer on.mousedown={if event.target_is_self { event.prevent_default() }}>
-      <button class="ghost show-me" on.click={if taps.count_press(event) { session.give_up() }}>
-        {show_me_label(round)}
-      </button>
-      <button
-        class="ghost hint"
-        disabled={not round.can_hint()}
-        on.click={hint(event)}
-        on.keydown.enter={if event.repeat { event.prevent_default() }}
-      >
-        "Hint"
-      </button>
-      // In a pair the first click moves on to the other board, which a second isn't meant for.
-      <button
-        class="ghost"
-        disabled={round.bench().structure().side_size() > 0}
-        on.click={
-          if taps.count_press(event) { session.leave_bare() } else { Window.focus("board") }
-        }
-      >
-        "No side chain"
-      </button>
-      // A second press of Check answers nothing, but one that lands on Next would skip the report.
-      <button
-        class="primary"
-        on.click={
-          _ = taps.count_press(event)
-          session.check()
-        }
-      >
-        "Check"
-      </button>
-    </footer>
+    <RoundButtons round={round}/>
   </section>
+}
+
+view RoundButtons(round: Round) {
+  // After a click the keys go back to the board. Someone who tabbed to Hint keeps their place, for
+  // as long as it can be pressed.
+  fn hint(event: PointerEvent) {
+    presses.once(event, () => session.hint())
+    if event.click_count > 0 or not session.round.can_hint() { Window.focus("board") }
+  }
+
+  // In a pair the round may go on, and the keys are then the other board's.
+  fn leave_bare(event: PointerEvent) {
+    presses.once(event, () => session.leave_bare())
+    if session.answers is none { Window.focus("board") }
+  }
+
+  <footer on.mousedown={if event.target_is_self { event.prevent_default() }}>
+    <button class="ghost show-me" on.click={presses.once(event, () => session.give_up())}>
+      {show_me_label(round)}
+    </button>
+    <button class="ghost hint" disabled={not round.can_hint()} on.click={hint(event)}>"Hint"</button>
+    <button
+      class="ghost"
+      disabled={round.bench().structure().side_size() > 0}
+      on.click={leave_bare(event)}
+    >
+      "No side chain"
+    </button>
+    // A second press of Check answers nothing, but one that lands on Next would skip the report.
+    <button class="primary" on.click={presses.every_time(event, () => session.check())}>
+      "Check"
+    </button>
+  </footer>
 }
 
 fn show_me_label(round: Round) -> Text {

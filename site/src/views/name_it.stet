@@ -11,8 +11,8 @@ import ../session
 import ./board { bond_name }
 import ./keys { name_keys }
 import ./molecule { Molecule, frame_for, posed_frames }
+import ./presses
 import ./report { NamingReports }
-import ./taps
 
 var listener = shortcuts.Listener()
 
@@ -82,13 +82,13 @@ view Question(pictures: List<Picture>, names: List<Acid>) {
         </figure>
       }
     </div>
-    // The right one gets new buttons, so that the page drops the rest of a double tap on the
-    // left's.
+    // `presses.once` sees to double clicks and taps, and the key to the keyboard. It gives the right
+    // one new buttons, which don't have the focus, so a second Enter can't repeat the left's name.
     <div class="names" role="group" aria-label="Names" key={names.size}>
       for acid in Acid.all.sorted_by(it => it.label) {
         <button
           disabled={not quiz.choices.has(acid)}
-          on.click={if taps.count_press(event) { quiz.name(acid) }}
+          on.click={presses.once(event, () => quiz.name(acid))}
         >
           <span>"{acid.label} "</span>
           <b>{acid.letter}</b>
@@ -96,7 +96,7 @@ view Question(pictures: List<Picture>, names: List<Acid>) {
       }
     </div>
     <footer>
-      <button class="ghost" on.click={if taps.count_press(event) { quiz.give_up() }}>
+      <button class="ghost" on.click={presses.once(event, () => quiz.give_up())}>
         "Show me"
       </button>
     </footer>

@@ -1,7 +1,7 @@
 // The twenty amino acids, in order of how near they are to what was built.
 import ../chemistry/acids { Acid }
 import ../chemistry/comparison { Comparison }
-import ./taps { is_second_tap }
+import ./presses { is_second_tap }
 
 // Each row is a button, which puts that amino acid beside what was built.
 pub view Ranking(comparisons: List<Comparison>, chosen: Acid?, on.choose: Acid) {

@@ -13,8 +13,8 @@ import ../session
 import ./contrast { Contrast }
 import ./mix_ups { EvenContrast, PairContrast }
 import ./molecule { Molecule, frame_for }
+import ./presses
 import ./ranking { Ranking }
-import ./taps
 
 pub view Reports(answers: List<Answer>) {
   <div class="reports">
@@ -69,7 +69,7 @@ view Onward(verdicts: List<Verdict>, on.next) {
       class="primary"
       aria-description={verdicts.map(it => it.headline).join(" ")}
       autofocus
-      on.click={if taps.count_press(event) { on.next() }}
+      on.click={presses.once(event, () => on.next())}
     >
       "Next"
     </button>

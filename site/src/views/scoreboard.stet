@@ -5,7 +5,7 @@ import ../chemistry/acids { Acid }
 import ../learning/progress { Standing }
 import ../learning/schedule { Asking }
 import ../session
-import ./taps { is_second_tap }
+import ./presses { is_second_tap }
 
 pub view Scoreboard() {
   live known = session.progress.count(:known)
