@@ -1,8 +1,8 @@
 // The board that a side chain is built on.
 import widgets/shortcuts
 import ../building/bench { Bench, Command }
-import ../building/drag { Drag, Held }
 import ../building/edits { spot_for }
+import ../building/gesture { Gesture, Held }
 import ../chemistry/structure { Bond, Structure, alpha_carbon, backbone_nitrogen, double }
 import ../drawing/camera { Camera, stage_height, stage_width }
 import ../drawing/point { Point }
@@ -21,37 +21,26 @@ pub view Board(
   on.submit,
 ) {
   var listener = shortcuts.Listener()
-  var drag: Drag? = none
-
-  // The browser ends a drag with a click on the part that it began at, which isn't meant as a tap.
-  var ignores_click = false
+  var gesture = Gesture()
 
   live sketch = bench.sketch()
   live camera = Camera.showing(@sketch.points, is_close_up: is_close_up)
 
   fn hold(held: Held, event: PointerEvent) {
-    @ignores_click = false
-    if event.button == 0 { @drag = Drag(@sketch, held, event.id, pixel_of(event)) }
+    @gesture.press(@sketch, held, event.id, pixel_of(event), event.button == 0)
   }
 
   fn follow(event: PointerEvent) {
     point = @camera.point_under(Point { x: event.x, y: event.y }, event.width, event.height)
-    if edit @drag is some(drag) and drag.pointer == event.id {
-      drag.move_to(point, pixel_of(event))
-    }
+    @gesture.move_to(event.id, point, pixel_of(event))
   }
 
   fn release(event: PointerEvent) {
-    if @drag is some(drag) and drag.pointer == event.id {
-      slipped = if event.touch { drag.unclicked_tap(@sketch) } else { none }
-      @ignores_click = drag.has_left or slipped is not none
-      if (slipped else drag.command(@sketch)) is some(command) { on.command(command) }
-      @drag = none
-    }
+    if @gesture.release(@sketch, event.id, event.touch) is some(command) { on.command(command) }
   }
 
   fn click(held: Held) {
-    if not replace(edit @ignores_click, false) { on.command(held.tap()) }
+    if @gesture.click(held) is some(command) { on.command(command) }
   }
 
   fn press(event: KeyEvent) {
@@ -79,8 +68,8 @@ pub view Board(
     on.keydown={press(event)}
     on.pointermove={follow(event)}
     on.pointerup={release(event)}
-    on.pointercancel={@drag = none}
-    on.pointerleave={@drag = none}
+    on.pointercancel={@gesture.cancel()}
+    on.pointerleave={@gesture.cancel()}
   >
     <g
       class="scene"
@@ -88,9 +77,11 @@ pub view Board(
       style.--swell="{@camera.swell}"
     >
       <Backbone/>
-      if @drag is some(drag) and drag.command(@sketch) is some(command) {
+      if @gesture.preview(@sketch) is some(command) {
         <Preview sketch={@sketch} command={command}/>
       }
+      // An empty on.pointermove makes a bond or an atom hold the pointer once it's pressed, so it
+      // still gets the click if the pointer slips off. The moves bubble up to the board's handler.
       for bond in @sketch.structure.bonds.sorted_by(it => (it.to, it.from))
           key (bond.from, bond.to) {
         <Stick
