@@ -6,13 +6,25 @@ import ./structure { Bond, Element, Structure, backbone_size, double }
 // The atoms and bonds to draw attention to.
 pub data Marks { atoms: List<Int> = [], bonds: List<Bond> = [] }
 
-// If only double bonds are wrong, `real` marks the built structure once those have been put right.
-pub data Difference { words: Text, built: Marks = Marks {}, real: Marks = Marks {} }
+// A structure to draw, with marks that go by its own atoms and bonds.
+pub data Marked { structure: Structure, marks: Marks }
+
+fn marked(structure: Structure, atoms: List<Int> = [], bonds: List<Bond> = []) -> Marked {
+  Marked { structure, marks: Marks { atoms, bonds } }
+}
+
+// If `is_atom_for_atom`, each real atom has the same number as the built one that stands for it,
+// and the two have to be laid out alike for their marks to be read together.
+pub data Difference { words: Text, built: Marked, real: Marked, is_atom_for_atom: Bool = false }
 
 // `subject` is what to call the built structure at the start of a sentence, such as "Yours".
 pub fn describe(built: Structure, comparison: Comparison, subject: Str = "Yours") -> Difference {
   match comparison.closeness {
-    :same => Difference { words: "They have the same atoms and the same connections." }
+    :same => Difference {
+      words: "They have the same atoms and the same connections.",
+      built: marked(built),
+      real: marked(comparison.real),
+    }
     :slip(slip) => describe_slip(built, comparison.real, slip, subject, comparison.acid.name)
     :apart => describe_overlap(built, comparison, subject)
   }
@@ -29,19 +41,23 @@ fn describe_slip(
     :double_bonds(wrong) => describe_double_bonds(built, real, wrong, subject, name)
     :extra_bond(bond) => Difference {
       words: "{subject} closes a ring that {name} doesn't have.",
-      built: Marks { bonds: [bond] },
+      built: marked(built, bonds: [bond]),
+      real: marked(real),
     }
     :missing_bond(bond) => Difference {
       words: "{subject} lacks the bond that closes {name}'s ring.",
-      real: Marks { bonds: [bond] },
+      built: marked(built),
+      real: marked(real, bonds: [bond]),
     }
     :extra_atom(atom) => Difference {
       words: "{subject} has one more {built.atoms[atom].name} than {name}.",
-      built: Marks { atoms: [atom] },
+      built: marked(built, atoms: [atom]),
+      real: marked(real),
     }
     :missing_atom(atom) => Difference {
       words: "{subject} has one {real.atoms[atom].name} fewer than {name}.",
-      real: Marks { atoms: [atom] },
+      built: marked(built),
+      real: marked(real, atoms: [atom]),
     }
     :wrong_element(atom, real_atom) | :misplaced_atom(atom, real_atom) => {
       (mine, theirs) = (with_article(built.atoms[atom]), with_article(real.atoms[real_atom]))
@@ -53,16 +69,22 @@ fn describe_slip(
         "{subject} has {mine} that {name} doesn't, and lacks {theirs}."
       }
 
-      Difference { words, built: Marks { atoms: [atom] }, real: Marks { atoms: [real_atom] } }
+      Difference {
+        words,
+        built: marked(built, atoms: [atom]),
+        real: marked(real, atoms: [real_atom]),
+      }
     }
     :traded_atom(atom, real_atom) => Difference {
       words: "{subject} has {with_article(built.atoms[atom])} in the wrong place.",
-      built: Marks { atoms: [atom] },
-      real: Marks { atoms: [real_atom] },
+      built: marked(built, atoms: [atom]),
+      real: marked(real, atoms: [real_atom]),
     }
   }
 }
 
+// The real one is the learner's own, put right. A listed drawing could have its ring the other way
+// round, with a green bond where theirs should stay single.
 fn describe_double_bonds(
   built: Structure,
   real: Structure,
@@ -81,7 +103,12 @@ fn describe_double_bonds(
 
   extra = wrong.filter(bond => bond.order == double)
   lacking = wrong.filter(bond => bond.order != double).map(bond => Bond { ..bond, order: double })
-  Difference { words, built: Marks { bonds: extra }, real: Marks { bonds: lacking } }
+  Difference {
+    words,
+    built: marked(built, bonds: extra),
+    real: marked(built.with_flipped(wrong), bonds: lacking),
+    is_atom_for_atom: true,
+  }
 }
 
 fn describe_overlap(built: Structure, comparison: Comparison, subject: Str) -> Difference {
@@ -99,9 +126,9 @@ fn describe_overlap(built: Structure, comparison: Comparison, subject: Str) -> D
   }
 }
 
-fn all_but(structure: Structure, shared: [Int]) -> Marks {
+fn all_but(structure: Structure, shared: [Int]) -> Marked {
   side_atoms = List.filled_by(structure.side_size(), at => backbone_size + at)
-  Marks { atoms: side_atoms.filter(atom => not shared.has(atom)) }
+  marked(structure, atoms: side_atoms.filter(atom => not shared.has(atom)))
 }
 
 fn with_article(element: Element) -> Text {

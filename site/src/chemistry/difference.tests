@@ -10,6 +10,8 @@ fn difference(built: Str, acid: Acid) -> Difference {
 
 fn words(built: Str, acid: Acid) -> Text { difference(built, acid).words }
 
+fn marks(found: Difference) -> (Marks, Marks) { (found.built.marks, found.real.marks) }
+
 test "each kind of slip has its own sentence" {
   expect words("CN", :serine) == "Yours has a nitrogen where serine has an oxygen."
   expect words("CCCN", :lysine) == "Yours has one carbon fewer than lysine."
@@ -33,19 +35,17 @@ test "an atom that has traded places is marked alone, where it is and where it b
     ("CC1=CNN=C1", :histidine, "a nitrogen", 6, 7),
     ("CCNCC(N)=N", :arginine, "a nitrogen", 4, 5),
   ] {
-    expect difference(built, acid) == Difference {
-      words: "Yours has {element} in the wrong place.",
-      built: Marks { atoms: [atom] },
-      real: Marks { atoms: [real_atom] },
-    }
+    found = difference(built, acid)
+    expect found.words == "Yours has {element} in the wrong place."
+    expect marks(found) == (Marks { atoms: [atom] }, Marks { atoms: [real_atom] })
   }
 }
 
 test "a larger difference lists the atoms of each, and marks those that aren't shared" {
   expect difference("CCCCN", :asparagine) == Difference {
     words: "Yours has 4 carbons and 1 nitrogen, while asparagine has 2 carbons, 1 nitrogen and 1 oxygen.",
-    built: Marks { atoms: [4, 5, 6] },
-    real: Marks { atoms: [4, 5] },
+    built: marked(parse("CCCCN"), atoms: [4, 5, 6]),
+    real: marked(Acid.asparagine.usual_drawing(), atoms: [4, 5]),
   }
 
   expect words("", :valine) == "Yours has no side chain, while valine has 3 carbons."
@@ -69,9 +69,9 @@ test "changing just the marked double bonds makes it right, and no fewer changes
   ways = every_doubling(acid)
   accepted = ways.filter(way => is_exactly(way, acid))
   for built in ways.filter(way => not accepted.has(way)) {
-    marked = describe(built, compare(built, acid))
-    (red, green) = (marked.built.bonds, marked.real.bonds)
-    expect marked.built.atoms == [] and marked.real.atoms == []
+    found = describe(built, compare(built, acid))
+    (red, green) = (found.built.marks.bonds, found.real.marks.bonds)
+    expect found.built.marks.atoms == [] and found.real.marks.atoms == []
     expect red.all(bond => built.bonds.has(bond) and bond.order == double)
     expect green.all(bond => built.order(bond.from, bond.to) == single and bond.order == double)
 
@@ -79,6 +79,7 @@ test "changing just the marked double bonds makes it right, and no fewer changes
     for bond in red { changed.set_order(bond.from, bond.to, single) }
     for bond in green { changed.set_order(bond.from, bond.to, double) }
     expect is_exactly(changed, acid)
+    expect found.is_atom_for_atom and Set.of(found.real.structure.bonds) == Set.of(changed.bonds)
 
     needed = accepted.map(right => built.bonds.count(bond => not right.bonds.has(bond)))
     expect needed.min() == red.size + green.size
@@ -89,8 +90,9 @@ test "any drawing beside any other amino acid has a difference to mark" {
   for acid in Acid.all {
     for drawing in acid.drawings() {
       for other in Acid.all.filter(it => it != acid) {
-        difference = describe(drawing, compare(drawing, other))
-        expect difference.built != Marks {} or difference.real != Marks {}
+        found = describe(drawing, compare(drawing, other))
+        expect marks(found) != (Marks {}, Marks {})
+        expect found.built.structure == drawing and is_exactly(found.real.structure, other)
       }
     }
   }

@@ -13,13 +13,18 @@ pub view Contrast(
   subject: Str = "Yours",
   is_even: Bool = false,
 ) {
-  live real = real_sketch(sketch, comparison)
-  live frame = frame_for([sketch, @real])
   live difference = describe(sketch.structure, comparison, subject: subject)
+  live real = if @difference.is_atom_for_atom {
+    Sketch { ..sketch, structure: @difference.real.structure }
+  } else {
+    Sketch.tidy(@difference.real.structure)
+  }
+
+  live frame = frame_for([sketch, @real])
 
   <div class="contrast" class.even={is_even}>
     <figure class="built">
-      <Molecule sketch={sketch} frame={@frame} label={caption} marks={@difference.built}/>
+      <Molecule sketch={sketch} frame={@frame} label={caption} marks={@difference.built.marks}/>
       <figcaption>{caption}</figcaption>
     </figure>
     <figure class="real">
@@ -27,7 +32,7 @@ pub view Contrast(
         sketch={@real}
         frame={@frame}
         label={comparison.acid.label}
-        marks={@difference.real}
+        marks={@difference.real.marks}
       />
       <figcaption>{comparison.acid.label}</figcaption>
     </figure>
@@ -36,16 +41,9 @@ pub view Contrast(
   </div>
 }
 
-// If only double bonds are wrong, the real one is laid out as the learner's is. Otherwise a ring
-// could be drawn the other way round, with its green bond where theirs should stay single.
-fn real_sketch(sketch: Sketch, comparison: Comparison) -> Sketch {
-  :slip(:double_bonds(wrong)) = comparison.closeness else return Sketch.tidy(comparison.real)
-  Sketch { ..sketch, structure: sketch.structure.with_flipped(wrong) }
-}
-
 // It has just the colors that are in the picture.
 view RingKey(difference: Difference) {
-  (has_red, has_green) = (difference.built.atoms.size > 0, difference.real.atoms.size > 0)
+  (has_red, has_green) = (difference.built.marks.atoms.size > 0, difference.real.marks.atoms.size > 0)
 
   if has_red or has_green {
     <ul class="ring-key">
