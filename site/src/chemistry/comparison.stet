@@ -1,12 +1,11 @@
 // Compares a structure with all twenty real ones.
 import ./acids { Acid }
+import ./double_bonds { needs_at_least, no_flips_beat_every_pairing }
 import ./identity { is_drawing_of }
 import ./matching { are_same, are_same_molecule }
 import ./overlap { Match, shared_atoms }
-import ./slips {
-  Slip, explains, find_slip, is_off_in_bonds, is_one_atom_off, is_plainly_one_atom_off,
-  needs_at_least, no_flips_beat_every_pairing,
-}
+import ./slip_search { bonds_to_change, find_slip }
+import ./slips { Slip, explains, is_off_in_bonds, is_one_atom_off, is_plainly_one_atom_off }
 import ./structure { Structure }
 
 pub type Closeness = same | slip(Slip) | apart
@@ -63,7 +62,7 @@ fn Comparison.drawing_key(self, built: Structure) -> (Int, Int) {
   claim result.0 == Int(@closeness.tier())
   claim if @closeness is :slip(:double_bonds(wrong)) { result.1 == wrong.size }
 
-  changes = if @closeness is :slip(slip) { slip.bonds_to_change(built, @real) } else { 0 }
+  changes = if @closeness is :slip(slip) { bonds_to_change(slip, built, @real) } else { 0 }
   (Int(@closeness.tier()), changes)
 }
 
