@@ -60,35 +60,8 @@ pub fn find_pairing(a: Structure, b: Structure) -> List<Int>? {
   claim (result is not none) == are_same_molecule(a, b)
 
   if a.atoms.size != b.atoms.size { return none }
-  complete_pairing(a, b, [])
-}
-
-// Tries each partner for the next atom, and backs out of any choice that leads nowhere.
-fn complete_pairing(a: Structure, b: Structure, chosen: [Int]) -> List<Int>? {
-  proved require a.atoms.size == b.atoms.size and is_pairing_so_far(a, b, chosen)
-  claim if result is some(partners) { is_pairing(a, b, partners) }
-  claim if result is none {
-    every partners: List<Int> {
-      not (is_pairing(a, b, partners) and partners.starts_with(chosen))
-    }
-  }
-
-  claim terminates
-  decreases a.atoms.size - chosen.size
-
-  if chosen.size == a.atoms.size { return chosen.list() }
-  for partner in 0..b.atoms.size {
-    invariant every partners: List<Int> {
-      if is_pairing(a, b, partners) and partners.starts_with(chosen) {
-        partners[chosen.size] >= partner
-      }
-    }
-
-    if not can_be_next(a, b, chosen, partner) { continue }
-    if complete_pairing(a, b, chosen.list() + [partner]) is some(partners) { return partners }
-  }
-
-  none
+  var found = completions(a, b, [], :first)
+  found.pop()
 }
 
 // There's more than one if `b` is symmetric.
@@ -96,13 +69,21 @@ pub fn all_pairings(a: Structure, b: Structure) -> List<List<Int>> {
   claim every partners: List<Int> { result.has(partners) == is_pairing(a, b, partners) }
 
   if a.atoms.size != b.atoms.size { return [] }
-  all_completions(a, b, [])
+  completions(a, b, [], :all)
 }
 
-fn all_completions(a: Structure, b: Structure, chosen: [Int]) -> List<List<Int>> {
+// Most callers only ask whether there's a pairing, so they needn't wait for the rest.
+type Wanted = first | all
+
+// The pairings that begin with `chosen`. It tries each partner for the next atom, and backs out of
+// any choice that leads nowhere.
+fn completions(a: Structure, b: Structure, chosen: [Int], wanted: Wanted) -> List<List<Int>> {
   proved require a.atoms.size == b.atoms.size and is_pairing_so_far(a, b, chosen)
-  claim every partners: List<Int> {
-    result.has(partners) == (is_pairing(a, b, partners) and partners.starts_with(chosen))
+  claim every partners in result { is_pairing(a, b, partners) and partners.starts_with(chosen) }
+  claim if wanted == :all or result.is_empty() {
+    every partners: List<Int> {
+      if is_pairing(a, b, partners) and partners.starts_with(chosen) { result.has(partners) }
+    }
   }
 
   claim terminates
@@ -118,9 +99,10 @@ fn all_completions(a: Structure, b: Structure, chosen: [Int]) -> List<List<Int>>
           and partners[chosen.size] < partner)
     }
 
-    if can_be_next(a, b, chosen, partner) {
-      found.append(all_completions(a, b, chosen.list() + [partner]))
-    }
+    if not can_be_next(a, b, chosen, partner) { continue }
+    more = completions(a, b, chosen.list() + [partner], wanted)
+    if wanted == :first and not more.is_empty() { return more }
+    found.append(more)
   }
 
   found
