@@ -1,5 +1,3 @@
-import ../chemistry/acids { Acid }
-
 const pointer = 1
 const carbon = Held.atom(2)
 

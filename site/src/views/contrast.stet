@@ -43,7 +43,8 @@ pub view Contrast(
 
 // It has just the colors that are in the picture.
 view RingKey(difference: Difference) {
-  (has_red, has_green) = (difference.built.marks.atoms.size > 0, difference.real.marks.atoms.size > 0)
+  (has_red, has_green) =
+    (difference.built.marks.atoms.size > 0, difference.real.marks.atoms.size > 0)
 
   if has_red or has_green {
     <ul class="ring-key">

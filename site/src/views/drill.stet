@@ -67,7 +67,9 @@ view RoundButtons(round: Round) {
     <button class="ghost show-me" on.click={presses.once(event, () => session.give_up())}>
       {show_me_label(round)}
     </button>
-    <button class="ghost hint" disabled={not round.can_hint()} on.click={hint(event)}>"Hint"</button>
+    <button class="ghost hint" disabled={not round.can_hint()} on.click={hint(event)}>
+      "Hint"
+    </button>
     <button
       class="ghost"
       disabled={round.bench().structure().side_size() > 0}

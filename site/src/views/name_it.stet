@@ -82,8 +82,9 @@ view Question(pictures: List<Picture>, names: List<Acid>) {
         </figure>
       }
     </div>
-    // `presses.once` sees to double clicks and taps, and the key to the keyboard. It gives the right
-    // one new buttons, which don't have the focus, so a second Enter can't repeat the left's name.
+    // `presses.once` sees to double clicks and taps, and the key to the keyboard. It gives the
+    // right one new buttons, which don't have the focus, so a second Enter can't repeat the left's
+    // name.
     <div class="names" role="group" aria-label="Names" key={names.size}>
       for acid in Acid.all.sorted_by(it => it.label) {
         <button
@@ -96,9 +97,7 @@ view Question(pictures: List<Picture>, names: List<Acid>) {
       }
     </div>
     <footer>
-      <button class="ghost" on.click={presses.once(event, () => quiz.give_up())}>
-        "Show me"
-      </button>
+      <button class="ghost" on.click={presses.once(event, () => quiz.give_up())}>"Show me"</button>
     </footer>
   </div>
 }
