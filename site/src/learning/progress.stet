@@ -86,12 +86,6 @@ spec fn confuses(answer: Answer, pair: Pair) -> Bool {
     or (answer.question.acid == pair.second and answer.outcome() == :mixed_up(pair.first))
 }
 
-// A miss makes an amino acid shaky, and help never counts toward knowing it from memory.
-spec fn fits(standing: Standing, answer: Answer) -> Bool {
-  (standing == :shaky) == (answer.outcome() != :right)
-    and not (standing == :known and answer.question.has_help())
-}
-
 pub spec fn is_from_memory(answer: Answer) -> Bool {
   answer.outcome() == :right and not answer.question.has_help()
 }
@@ -119,79 +113,56 @@ spec fn follows(earlier: Card, answers: [Answer], now: Card) -> Bool {
     and (now.misses >= 2) == (is_miss(last) and was_miss)
 }
 
+// When a pair is due after a round with these answers. It's none if the pair is settled.
+spec fn due_after_round(before: Progress, pair: Pair, answers: [Answer]) -> Int? {
+  (was_due, is_asked) = (before.pair_due(pair), pair_asked(answers) == pair)
+
+  // A confused pair is due after one other round, unless it's still waiting for an earlier turn.
+  if answers.any(it => confuses(it, pair)) {
+    return if is_asked { before.turn + 2 } else { no_later_than(before.turn + 2, was_due) }
+  }
+
+  // Asking a pair that's in Mix-ups settles it if both are built from memory, and otherwise opens
+  // it.
+  if is_asked and before.is_listed(pair) {
+    return if answers.all(it => is_from_memory(it)) { none } else { before.turn + 6 }
+  }
+
+  was_due.map(due => Int(due))
+}
+
+spec fn no_later_than(turn: Int, due: Size?) -> Int { min(due else turn, turn) }
+
 // A round has one answer, or two if a pair was asked side by side.
 pub fn Progress.record_round(edit self, answers: [Answer]) {
   claim @turn == old @turn + 1 and identical(@sight, old @sight)
+
+  // Each card takes in the answers for its own amino acid, and no others.
   claim every answer in answers { @card(answer.question.acid).asked_at == old @turn }
+  claim every acid: Acid {
+    follows(old @card(acid), answers_for(acid, answers), @card(acid))
+  }
 
   // Each mix-up is counted once, between the right two names, and nothing else is counted as one.
   claim every pair: Pair {
     @times_confused(pair) == old @times_confused(pair) + answers.count(it => confuses(it, pair))
   }
 
+  claim every pair: Pair { @pair_due(pair) == due_after_round(old self, pair, answers) }
+
+  // Practice gives a pair that's only been misnamed its badge.
+  claim if pair_asked(answers) is some(pair) and old @is_listed(pair) { @mix_ups.has(pair) }
+
+  // This is the harm to rule out, whatever `due_after_round` says. A pair that's waiting is never
+  // put off unless it's asked, and never let go unless both are built from memory.
   claim every pair: Pair {
-    if answers.any(it => confuses(it, pair)) { @is_unsettled(pair) }
-  }
-
-  // Each amino acid that was asked is left in a standing that fits its last answer.
-  claim every at in 0..answers.size {
-    if every later in at + 1..answers.size {
-      answers[later].question.acid != answers[at].question.acid
-    } {
-      fits(@card(answers[at].question.acid).standing(), answers[at])
+    if old @pair_due(pair) is some(due) {
+      if pair_asked(answers) == pair {
+        @is_unsettled(pair) or answers.all(it => is_from_memory(it))
+      } else {
+        @pair_due(pair) is some(new_due) and new_due <= due
+      }
     }
-  }
-
-  // Each card takes in the answers for its own amino acid, and no others.
-  claim every acid: Acid {
-    follows(old @card(acid), answers_for(acid, answers), @card(acid))
-  }
-
-  // A pair that's built side by side, rightly and with no help, is settled.
-  claim if pair_asked(answers) is some(pair) and answers.all(it => is_from_memory(it)) {
-    not @is_unsettled(pair)
-  }
-
-  // Only a mix-up, or a round that asks a pair, changes when that pair is due.
-  claim every pair: Pair {
-    if pair_asked(answers) != pair and not answers.any(it => confuses(it, pair)) {
-      @pair_due(pair) == old @pair_due(pair)
-    }
-  }
-
-  // A pair is only let go when both were built side by side, rightly and with no help.
-  claim every pair: Pair {
-    if old @is_unsettled(pair) and not @is_unsettled(pair) {
-      pair_asked(answers) == pair
-        and answers.all(it => it.outcome() == :right and not it.question.has_help())
-    }
-  }
-
-  // A pair that's waiting is never put off, except by a round that asks it.
-  claim every pair: Pair {
-    if old @pair_due(pair) is some(due) and pair_asked(answers) != pair {
-      @pair_due(pair) is some(new_due) and new_due <= due
-    }
-  }
-
-  // A confused pair is due after one other round, unless it was already due sooner.
-  claim every pair: Pair {
-    if answers.any(it => confuses(it, pair)) {
-      @pair_due(pair) is some(due) and due <= old @turn + 2
-    }
-  }
-
-  // A pair that's asked, or that's given a new turn, goes behind whatever is due now.
-  claim every pair: Pair {
-    if @pair_due(pair) is some(due)
-        and (pair_asked(answers) == pair or old @pair_due(pair) != due) {
-      due >= old @turn + 2
-    }
-  }
-
-  // Practice treats a pair that's only been misnamed as a settled one, which a miss or help opens.
-  claim if pair_asked(answers) is some(pair) and old @is_listed(pair) {
-    @mix_ups.has(pair) and @is_unsettled(pair) == not answers.all(it => is_from_memory(it))
   }
 
   if pair_asked(answers) is some(pair) and @is_listed(pair) {
@@ -211,12 +182,11 @@ pub fn Progress.record_round(edit self, answers: [Answer]) {
 
     invariant every done in answers[..at] { @card(done.question.acid).asked_at == @turn }
     invariant every pair: Pair {
-      @pair_due(pair)
-        == if answers[..at].any(it => confuses(it, pair)) {
-          before.due_once_confused(pair, @turn)
-        } else {
-          before.pair_due(pair)
-        }
+      if answers[..at].any(it => confuses(it, pair)) {
+        @pair_due(pair) == no_later_than(@turn + 2, before.pair_due(pair))
+      } else {
+        @pair_due(pair) == before.pair_due(pair)
+      }
     }
 
     invariant every acid: Acid {
@@ -242,7 +212,6 @@ pub fn pair_asked(answers: [Answer]) -> Pair? {
 }
 
 fn Progress.record_answer(edit self, answer: Answer) {
-  claim fits(@card(answer.question.acid).standing(), answer)
   claim follows(old @card(answer.question.acid), [answer], @card(answer.question.acid))
   claim every other: Acid {
     other == answer.question.acid or @card(other) == old @card(other)
