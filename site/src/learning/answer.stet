@@ -31,3 +31,9 @@ pub fn Answer.outcome(self) -> Outcome {
   if is_exactly(built, @question.acid) { return :right }
   if identify(built) is some(other) { :mixed_up(other) } else { :missed }
 }
+
+pub spec fn is_from_memory(answer: Answer) -> Bool {
+  answer.outcome() == :right and not answer.question.has_help()
+}
+
+pub spec fn is_miss(answer: Answer) -> Bool { answer.outcome() != :right }

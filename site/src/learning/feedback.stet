@@ -3,7 +3,8 @@ import ../chemistry/acids { Acid }
 import ../chemistry/comparison { Tier, compare, compare_with_all, true_tier }
 import ../chemistry/structure { Structure }
 import ./answer { Answer }
-import ./progress { Pair, Progress }
+import ./pair { Pair }
+import ./progress { Progress }
 
 pub type Tone = right | near | wrong | shown
 

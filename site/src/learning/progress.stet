@@ -4,50 +4,15 @@ import ../chemistry/acids { Acid }
 import ../naming/question { Guess, guesses_for }
 import ../naming/run { Run }
 import ../naming/sight { Sight, misnames, pair_misnamed }
-import ./answer { Answer }
+import ./answer { Answer, is_from_memory, is_miss }
+import ./card { Card, Standing, follows }
+import ./pair { MixUp, Pair, confuses, pair_asked }
 
-pub const streak_to_know = 2
+part progress_naming
 
 // A confused pair comes back almost at once. If that doesn't settle it, it gets a longer rest.
 const turns_until_pair = 2
 const turns_between_pairs = 6
-
-// `streak` counts the right answers in a row that had no help, and `misses` the wrong ones in a
-// row.
-pub data Card {
-  tries: Size = 0,
-  rights: Size = 0,
-  streak: Size = 0,
-  misses: Size = 0,
-  asked_at: Size = 0,
-}
-
-pub table Standing | label: Str {
-  known            | "Known"
-  learning         | "Learning"
-  shaky            | "Shaky"
-  unseen           | "Not yet asked"
-}
-
-pub fn Card.standing(self) -> Standing {
-  if @misses > 0 { return :shaky }
-  if @tries == 0 { return :unseen }
-  if @streak >= streak_to_know { :known } else { :learning }
-}
-
-// Two different amino acids, in a fixed order, so that it doesn't matter which was taken for which.
-pub data Pair { first: Acid, second: Acid } where Int(first) < Int(second)
-
-pub fn Pair.new(a: Acid, b: Acid) -> Pair {
-  require a != b
-  claim (result.first, result.second) == (a, b) or (result.first, result.second) == (b, a)
-
-  if Int(a) < Int(b) { Pair { first: a, second: b } } else { Pair { first: b, second: a } }
-}
-
-// `due` is the turn at which the pair should come back. It's none once they've been told apart. A
-// pair that's only been misnamed has no MixUp until it's opened or practiced.
-pub data MixUp { times: Size, due: Size? }
 
 // Other files can't write these fields, so recording a round is the only way that they change.
 pub type Progress {
@@ -80,37 +45,8 @@ fn Progress.is_listed(self, pair: Pair) -> Bool { @mix_ups.has(pair) or @sight.m
 
 pub fn Progress.has_anything_to_forget(self) -> Bool { @turn > 0 or @sight.has_had_a_round() }
 
-// Whether one of the pair was asked for, and the other was built.
-spec fn confuses(answer: Answer, pair: Pair) -> Bool {
-  (answer.question.acid == pair.first and answer.outcome() == :mixed_up(pair.second))
-    or (answer.question.acid == pair.second and answer.outcome() == :mixed_up(pair.first))
-}
-
-pub spec fn is_from_memory(answer: Answer) -> Bool {
-  answer.outcome() == :right and not answer.question.has_help()
-}
-
-spec fn is_miss(answer: Answer) -> Bool { answer.outcome() != :right }
-
 spec fn answers_for(acid: Acid, answers: [Answer]) -> [Answer] {
   answers.filter(answer => answer.question.acid == acid)
-}
-
-// Whether `now` is what a card should say after these answers for its amino acid, the newest last.
-spec fn follows(earlier: Card, answers: [Answer], now: Card) -> Bool {
-  last = answers.last() else return now == earlier
-  (was_from_memory, was_miss) = if answers.size == 1 {
-    (earlier.streak >= 1, earlier.misses >= 1)
-  } else {
-    (is_from_memory(answers[answers.size - 2]), is_miss(answers[answers.size - 2]))
-  }
-
-  now.tries == earlier.tries + answers.size
-    and now.rights == earlier.rights + answers.count(answer => not is_miss(answer))
-    and (now.streak >= 1) == is_from_memory(last)
-    and (now.streak >= 2) == (is_from_memory(last) and was_from_memory)
-    and (now.misses >= 1) == is_miss(last)
-    and (now.misses >= 2) == (is_miss(last) and was_miss)
 }
 
 // When a pair is due after a round with these answers. It's none if the pair is settled.
@@ -199,18 +135,6 @@ pub fn Progress.record_round(edit self, answers: [Answer]) {
   @turn += 1
 }
 
-pub fn pair_asked(answers: [Answer]) -> Pair? {
-  claim every pair: Pair {
-    (result == pair)
-      == (answers.size == 2
-        and answers.any(it => it.question.acid == pair.first)
-        and answers.any(it => it.question.acid == pair.second))
-  }
-
-  [a, b] = answers else return none
-  if a.question.acid == b.question.acid { none } else { Pair(a.question.acid, b.question.acid) }
-}
-
 fn Progress.record_answer(edit self, answer: Answer) {
   claim follows(old @card(answer.question.acid), [answer], @card(answer.question.acid))
   claim every other: Acid {
@@ -239,70 +163,6 @@ fn Progress.record_mix_up(edit self, pair: Pair) {
 fn Progress.due_once_confused(self, pair: Pair, confused_at: Int) -> Size {
   soon = confused_at + turns_until_pair
   min(@pair_due(pair) else soon, soon)
-}
-
-fn Card.after(self, is_right: Bool, had_help: Bool, turn: Size) -> Card {
-  Card {
-    tries: @tries + 1,
-    rights: @rights + if is_right { 1 } else { 0 },
-    streak: if is_right and not had_help { @streak + 1 } else { 0 },
-    misses: if is_right { 0 } else { @misses + 1 },
-    asked_at: turn,
-  }
-}
-
-pub fn Progress.start_naming(edit self, seed: u32) {
-  claim identical(self, Progress { ..old self, sight: @sight })
-
-  @sight.start_run(seed)
-}
-
-// Records a round of Name it, and returns its guesses, as `Sight.record` does.
-pub fn Progress.record_naming(edit self, seen: Run, names: [Acid]) -> List<Guess> {
-  claim if old @sight.run == seen and not seen.is_over() { result == guesses_for(seen, names) }
-  claim every pair: Pair {
-    @sight.times_misnamed(pair)
-      == old @sight.times_misnamed(pair) + result.count(it => misnames(it, pair))
-  }
-
-  // Naming never changes an amino acid's standing or rest in the drill, or counts as a mix-up.
-  claim @turn == old @turn and identical(@cards, old @cards)
-  claim every pair: Pair { @times_confused(pair) == old @times_confused(pair) }
-
-  // It never settles a pair, or puts off its return.
-  claim every pair: Pair {
-    if old @pair_due(pair) is some(due) { @pair_due(pair) is some(new_due) and new_due <= due }
-  }
-
-  // A pair is opened just by a wrong name that isn't its first, once the drill has asked both. It's
-  // then due after one other round, unless it was already due sooner.
-  claim every pair: Pair {
-    if result.any(it => misnames(it, pair))
-        and @sight.times_misnamed(pair) >= 2
-        and @card(pair.first).standing() != :unseen
-        and @card(pair.second).standing() != :unseen {
-      @pair_due(pair) == min(old @pair_due(pair) else @turn + 1, @turn + 1)
-    } else {
-      @mix_ups.get(pair) == (old @mix_ups).get(pair)
-    }
-  }
-
-  guesses = @sight.record(seen, names)
-  for guess in guesses {
-    if pair_misnamed(guess) is some(pair) and @is_worth_building(pair) {
-      due = @due_once_confused(pair, @turn - 1)
-      @mix_ups[pair] = MixUp { times: @times_confused(pair), due }
-    }
-  }
-
-  guesses
-}
-
-// One wrong name may be a slip, and the drill brings in each amino acid by itself first.
-fn Progress.is_worth_building(self, pair: Pair) -> Bool {
-  @sight.times_misnamed(pair) > 1
-    and @card(pair.first).standing() != :unseen
-    and @card(pair.second).standing() != :unseen
 }
 
 // Those that are still confused come first, and then the most often confused or misnamed.

@@ -3,7 +3,7 @@ import ../chemistry/acids { Acid }
 import ../chemistry/comparison { compare }
 import ../chemistry/identity { is_exactly }
 import ../chemistry/structure { Structure }
-import ./progress { Pair }
+import ./pair { Pair }
 
 fn shaky_round(acid: Acid, misses: Size) -> Round {
   var progress = Progress()

@@ -3,7 +3,9 @@ import json { Json }
 import ../chemistry/acids { Acid }
 import ../chemistry/structure { Structure }
 import ./answer { Answer, Cue, Question }
-import ./progress { Card, Pair, Progress }
+import ./card { Card }
+import ./pair { Pair }
+import ./progress { Progress }
 
 pub type Topic = one(Acid) | two(Pair)
 

@@ -1,7 +1,7 @@
 // What the learner has shown in Name it. It's saved as part of their progress.
 import json { Json }
 import ../chemistry/acids { Acid }
-import ../learning/progress { Pair }
+import ../learning/pair { Pair }
 import ./question { Guess, guesses_for }
 import ./run { Run, Step }
 

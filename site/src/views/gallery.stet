@@ -2,7 +2,7 @@
 import ../chemistry/acids { Acid, Family }
 import ../chemistry/lore
 import ../drawing/sketch { Sketch }
-import ../learning/progress { Standing }
+import ../learning/card { Standing }
 import ../learning/schedule { Topic }
 import ../session
 import ./molecule { Molecule, frame_for }

@@ -2,7 +2,7 @@
 import ../chemistry/acids { Acid }
 import ../chemistry/comparison { compare }
 import ../drawing/sketch { Sketch }
-import ../learning/progress { Pair }
+import ../learning/pair { Pair }
 import ../learning/schedule { Topic }
 import ../session
 import ./contrast { Contrast }

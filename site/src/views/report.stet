@@ -5,7 +5,7 @@ import ../chemistry/lore
 import ../drawing/sketch { Sketch }
 import ../learning/answer { Answer }
 import ../learning/feedback { Verdict }
-import ../learning/progress { pair_asked }
+import ../learning/pair { pair_asked }
 import ../naming/question { Guess }
 import ../naming/run { Step }
 import ../naming/verdict { verdicts }

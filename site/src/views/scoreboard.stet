@@ -2,7 +2,7 @@
 // question that's asked by its letter.
 import widgets/dialog
 import ../chemistry/acids { Acid }
-import ../learning/progress { Standing }
+import ../learning/card { Standing }
 import ../learning/schedule { Asking }
 import ../session
 import ./presses { is_second_tap }
