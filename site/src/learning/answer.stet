@@ -2,15 +2,17 @@
 import ../chemistry/acids { Acid }
 import ../chemistry/identity { identify, is_drawing_of, is_exactly }
 import ../chemistry/structure { Structure }
+import ./help { Help }
 
 // What the learner is given to go on.
 pub type Cue = name | letter
 
-// A shaky amino acid comes with a clue, and with `head_start` of its atoms already in place. Hints
-// give the same help, a step at a time.
-pub data Question { key acid: Acid, cue: Cue = :name, head_start: Int? = none }
+// `help` is what it came with, or what hints have raised that to.
+pub data Question { key acid: Acid, cue: Cue = :name, help: Help = :unaided }
 
-pub fn Question.has_help(self) -> Bool { @head_start is not none }
+pub fn Question.has_help(self) -> Bool { @help != :unaided }
+
+pub fn Question.next_hint(self) -> Help? { @help.next_step(@acid) }
 
 // `built` is none if the learner asked to be shown.
 pub data Answer { question: Question, built: Structure? }

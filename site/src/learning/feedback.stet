@@ -3,6 +3,7 @@ import ../chemistry/acids { Acid }
 import ../chemistry/comparison { Tier, compare, compare_with_all, true_tier }
 import ../chemistry/structure { Structure }
 import ./answer { Answer }
+import ./help { help_after_misses }
 import ./pair { Pair }
 import ./progress { Progress }
 
@@ -104,8 +105,7 @@ fn after_mix_up(times: Int) -> Text {
   "{count} The two will come back side by side."
 }
 
-// Glycine and alanine are too small to be partly built.
 fn return_with_help(acid: Acid) -> Text {
-  help = if acid.usual_drawing().side_size() < 2 { "with a clue" } else { "partly built" }
+  help = if help_after_misses(acid, 1) == :clue { "with a clue" } else { "partly built" }
   "It will come back soon, {help}."
 }

@@ -1,8 +1,9 @@
 import ../chemistry/notation { parse }
 import ./answer { Question }
+import ./help { Help }
 
-fn answer(asked: Acid, built: Str, head_start: Int? = none) -> Answer {
-  Answer { question: Question { acid: asked, head_start }, built: parse(built) }
+fn answer(asked: Acid, built: Str, help: Help = :unaided) -> Answer {
+  Answer { question: Question { acid: asked, help }, built: parse(built) }
 }
 
 test "building another amino acid is a mix-up, whichever way round" {
@@ -28,8 +29,14 @@ test "a trade of places is a miss, whether it's near what was asked or near anot
 
 test "it takes two right answers in a row, with no help, to know one" {
   var progress = Progress {}, standings = List<Standing>()
-  for (built, help) in [("CO", none), ("CN", none), ("CO", some(1)), ("CO", none), ("CO", none)] {
-    progress.record_round([answer(:serine, built, head_start: help)])
+  for (built, help) in [
+    ("CO", Help.unaided),
+    ("CN", :unaided),
+    ("CO", :head_start(1)),
+    ("CO", :unaided),
+    ("CO", :unaided),
+  ] {
+    progress.record_round([answer(:serine, built, help: help)])
     standings.push(progress.card(:serine).standing())
   }
 
@@ -42,7 +49,7 @@ test "a pair is settled by building both side by side with no help, until it's c
   var progress = Progress {}
   progress.record_round([answer(:serine, "CS")])
   progress.record_round([answer(:serine, "CO")])
-  progress.record_round([answer(:serine, "CO", head_start: 1), answer(:cysteine, "CS")])
+  progress.record_round([answer(:serine, "CO", help: :head_start(1)), answer(:cysteine, "CS")])
   progress.record_round([answer(:serine, "CO"), answer(:cysteine, "CN")])
   expect progress.is_unsettled(pair)
 
@@ -78,7 +85,7 @@ test "saved progress is refused if it's dated too far ahead for the drill to rea
 
 test "practicing a settled pair opens it again if either needs help or is missed" {
   pair = Pair(:serine, :cysteine)
-  for first in [answer(:serine, "CN"), answer(:serine, "CO", head_start: 1)] {
+  for first in [answer(:serine, "CN"), answer(:serine, "CO", help: :head_start(1))] {
     var progress = Progress()
     progress.record_round([answer(:serine, "CS")])
     progress.record_round([answer(:serine, "CO"), answer(:cysteine, "CS")])

@@ -5,7 +5,7 @@ import ../chemistry/structure { Structure }
 import ../drawing/sketch { Sketch }
 import ./answer { Answer, Question }
 import ./progress { Progress }
-import ./schedule { Asking, Topic, next_hint, question_for }
+import ./schedule { Asking, Topic, question_for }
 
 // Glycine's answer is an empty board, so the learner has to say that they mean to leave it bare.
 // `is_checked` is true if the answer was accepted while the other board had none, until it changes.
@@ -60,7 +60,7 @@ pub fn Round.new(progress: Progress, topic: Topic, asking: Asking) -> Round {
   claim every attempt in result.attempts {
     (question, given) = (attempt.question, attempt.bench.structure())
     question.has_help() == (progress.card(question.acid).standing() == :shaky)
-      and given == question.acid.usual_drawing().first_atoms(question.head_start else 0)
+      and given == question.acid.usual_drawing().first_atoms(question.help.atoms_given())
       and given == attempt.bench.starting_structure()
       and not attempt.is_left_bare
       and not attempt.is_checked
@@ -79,7 +79,7 @@ pub fn Round.new(progress: Progress, topic: Topic, asking: Asking) -> Round {
 // The atoms that are given stand where they will in the finished side chain.
 fn starting_sketch(question: Question) -> Sketch {
   whole = Sketch.of_acid(question.acid)
-  structure = whole.structure.first_atoms(question.head_start else 0)
+  structure = whole.structure.first_atoms(question.help.atoms_given())
   Sketch { structure, points: whole.points[..structure.atoms.size].list() }
 }
 
@@ -152,7 +152,7 @@ pub fn Round.leave_bare(edit self) {
   @attempts[@active].is_left_bare = true
 }
 
-pub fn Round.can_hint(self) -> Bool { next_hint(@attempts[@active].question) is not none }
+pub fn Round.can_hint(self) -> Bool { @attempts[@active].question.next_hint() is not none }
 
 // Whether each atom and bond of `part` is in that same place in `whole`, which has more atoms.
 spec fn is_unfinished_part(part: Structure, whole: Structure) -> Bool {
@@ -165,7 +165,7 @@ spec fn is_unfinished_part(part: Structure, whole: Structure) -> Bool {
 // A hint goes into the question, so it counts as help however the board is changed afterward.
 pub fn Round.hint(edit self) {
   spec before = (old @attempts)[old @active]
-  spec step = next_hint(before.question)
+  spec step = before.question.help.next_step(before.question.acid)
   spec whole = before.question.acid.usual_drawing()
 
   // It never changes the other board of a pair.
@@ -176,12 +176,10 @@ pub fn Round.hint(edit self) {
 
   // It takes one step, which counts as help. Only a step that gives atoms touches the board.
   claim @attempts[@active].question.has_help()
-  claim @attempts[@active].question == Question {
-    ..before.question,
-    head_start: if step is none { before.question.head_start } else { step },
-  }
+  claim @attempts[@active].question
+    == Question { ..before.question, help: step else before.question.help }
 
-  claim if step is some(given) and given > 0 {
+  claim if step is some(:head_start(given)) {
     now = @attempts[@active]
     now.bench.structure() == whole.first_atoms(given)
       and now.bench.starting_structure() == now.bench.structure()
@@ -202,9 +200,8 @@ pub fn Round.hint(edit self) {
   }
 
   edit attempt = @attempts[@active]
-  given = next_hint(attempt.question) else return
-  attempt.question.head_start = given
-  if given > 0 {
+  attempt.question.help = attempt.question.next_hint() else return
+  if attempt.question.help is :head_start(_) {
     attempt.earlier_starts.push(attempt.bench.starting_structure())
     attempt.bench.start_from(starting_sketch(attempt.question))
     (attempt.is_left_bare, attempt.is_checked) = (false, false)

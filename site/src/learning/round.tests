@@ -79,7 +79,9 @@ fn hints(take round: Round) -> List<Int> {
   while round.can_hint() {
     round.hint()
     sizes.push(round.bench().structure().side_size())
-    expect round.attempts[0].question.head_start == sizes.last() and round.hand_in() is none
+    question = copy round.attempts[0].question
+    expect question.has_help() and question.help.atoms_given() == sizes.last()
+    expect round.hand_in() is none
   }
 
   sizes

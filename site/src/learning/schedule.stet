@@ -4,6 +4,7 @@ import ../chemistry/acids { Acid }
 import ../chemistry/structure { Structure }
 import ./answer { Answer, Cue, Question }
 import ./card { Card }
+import ./help { help_after_misses }
 import ./pair { Pair }
 import ./progress { Progress }
 
@@ -123,15 +124,13 @@ pub fn question_for(progress: Progress, acid: Acid, asking: Asking) -> Question 
   claim result.has_help() == (progress.card(acid).standing() == :shaky)
 
   // The help is half of its atoms, or three quarters after another miss, rounded down.
-  claim if result.head_start is some(given) {
-    atoms = acid.usual_drawing().side_size()
+  claim if result.has_help() {
+    (given, atoms) = (result.help.atoms_given(), acid.usual_drawing().side_size())
     given == if progress.card(acid).misses >= 2 { atoms * 3 / 4 } else { atoms / 2 }
   }
 
   card = progress.card(acid)
-  size = acid.usual_drawing().side_size()
-  head_start = if card.misses > 0 { some(atoms_to_give(size, card.misses)) } else { none }
-  Question { acid, cue: cue_for(card, asking), head_start }
+  Question { acid, cue: cue_for(card, asking), help: help_after_misses(acid, card.misses) }
 }
 
 // Names and letters take turns, so an amino acid that's known has been built from each.
@@ -141,36 +140,6 @@ fn cue_for(card: Card, asking: Asking) -> Cue {
     :letters => :letter
     :mixed => if card.streak % 2 == 1 { :letter } else { :name }
   }
-}
-
-// Half of a side chain is given after one miss, and three quarters after more.
-fn atoms_to_give(size: Int, misses: Int) -> Int {
-  // Something is given, and something is always left to do. Glycine and alanine are too small for
-  // both.
-  claim if size >= 2 { 0 < result < size }
-  claim if 0 <= size < 2 { result == 0 }
-
-  if misses == 1 { size / 2 } else { size * 3 / 4 }
-}
-
-// The head start that a hint would leave a question with, where 0 is the clue alone. It's none if
-// there's nothing left to give.
-pub fn next_hint(question: Question) -> Int? {
-  spec atoms = question.acid.usual_drawing().side_size()
-  claim result == match question.head_start {
-    none => some(0)
-    some(had) => if had < atoms / 2 {
-      some(atoms / 2)
-    } else if had < atoms * 3 / 4 {
-      some(atoms * 3 / 4)
-    } else {
-      none
-    }
-  }
-
-  given = question.head_start else return 0
-  size = question.acid.usual_drawing().side_size()
-  [1, 2].map(misses => atoms_to_give(size, misses)).first_where(it => it > given)
 }
 
 // Whether a round on `topic` brings `awaited` back. An amino acid comes back in a pair too.

@@ -1,4 +1,5 @@
 import ./answer { Answer }
+import ./help { Help }
 
 // Plays the next round. The learner builds whichever amino acid `recall` takes each question for.
 fn play(edit progress: Progress, recall: fn(Acid) -> Acid?) -> Topic {
@@ -33,16 +34,17 @@ test "a confused pair returns after one other round, and again until it's told a
 }
 
 test "a missed amino acid returns after two other rounds, with more help each time" {
-  var progress = Progress(), head_starts = List<(Int, Int?)>()
+  var progress = Progress(), helps = List<(Int, Help)>()
   for turn in 0..7 {
     question = question_for(progress, :serine, :mixed)
     if play(edit progress, acid => if acid == :serine { none } else { acid }) == :one(:serine) {
-      head_starts.push((turn, question.head_start))
+      helps.push((turn, question.help))
     }
   }
 
-  expect head_starts == [(0, none), (3, 1), (6, 1)]
-  expect [1, 2, 9].map(misses => atoms_to_give(10, misses)) == [5, 7, 7]
+  expect helps == [(0, :unaided), (3, :head_start(1)), (6, :head_start(1))]
+  expect [Size(1), 2, 9].map(misses => help_after_misses(:tryptophan, misses).atoms_given())
+    == [5, 7, 7]
 }
 
 test "whatever went wrong before, right answers clear it all" (mistakes: List<Acid?>) {

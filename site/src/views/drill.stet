@@ -158,9 +158,9 @@ view Prompt(question: Question) {
 
   // This is there before any hint, so that a screen reader says each one.
   <div class="help-given" aria-live="polite" aria-atomic="true">
-    if question.head_start is some(given) {
+    if question.has_help() {
       <p class="clue">
-        if given > 0 {
+        if question.help is :head_start(given) {
           <b>"{given} of {acid.usual_drawing().side_size()} atoms given. "</b>
         }
         {lore.clue(acid)}
