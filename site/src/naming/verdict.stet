@@ -1,6 +1,7 @@
 // What the learner is told about the names that they gave.
+import ../chemistry/acids { Acid }
 import ../learning/feedback { Verdict }
-import ./question { Guess }
+import ./question { Guess, Picture }
 import ./run { Step }
 
 // `side` is 0 for the left picture of a pair, and 1 for the right.
@@ -33,17 +34,24 @@ fn after_first_showing(guess: Guess) -> Text {
   "The two will come back side by side."
 }
 
-// A round has a verdict for each picture, except that a pair gets just one if both are right.
-pub fn verdicts(guesses: [Guess], step: Step) -> List<Verdict> {
-  if guesses.size == 2 and guesses.all(guess => guess.is_right()) {
-    return [
-      Verdict {
-        tone: :right,
-        headline: "Yes, both are right.",
-        consequence: "You told them apart on sight.",
-      },
-    ]
+// What a report says of a picture, and which amino acid it draws beside that, if any.
+pub data Finding { verdict: Verdict, picture: Picture, beside: Acid? }
+
+// A round has a finding for each picture, except that a pair gets just one if both are right.
+pub fn findings_for(guesses: [Guess], step: Step) -> List<Finding> {
+  if guesses is [left, right] and left.is_right() and right.is_right() {
+    both_right = Verdict {
+      tone: :right,
+      headline: "Yes, both are right.",
+      consequence: "You told them apart on sight.",
+    }
+
+    return [Finding { verdict: both_right, picture: left.picture, beside: right.picture.acid }]
   }
 
-  List.filled_by(guesses.size, side => verdict(guesses[side], step, side))
+  List.filled_by(guesses.size, side => Finding {
+    verdict: verdict(guesses[side], step, side),
+    picture: guesses[side].picture,
+    beside: guesses[side].wrong_name(),
+  })
 }

@@ -3,12 +3,12 @@ import widgets/shortcuts
 import ../building/bench { Bench, Command }
 import ../building/edits { spot_for }
 import ../building/gesture { Gesture, Held }
-import ../chemistry/structure { Bond, Structure, alpha_carbon, backbone_nitrogen, double }
 import ../drawing/camera { Camera, stage_height, stage_width }
 import ../drawing/point { Point }
 import ../drawing/sketch { Sketch }
 import ./keys { board_keys }
 import ./molecule { Backbone, Ball, Stick }
+import ./spoken { atom_name, bond_name }
 
 // Of two boards side by side, only the active one takes the tools and the keys.
 pub view Board(
@@ -131,17 +131,6 @@ view Preview(sketch: Sketch, command: Command) {
     <line x1={from.x} y1={from.y} x2={to.x} y2={to.y}/>
     <circle cx={to.x} cy={to.y} r={if command is :bond(_, _) { 0.42 } else { 0.28 }}/>
   </g>
-}
-
-fn atom_name(structure: Structure, atom: Int) -> Text {
-  if atom == alpha_carbon { return "Alpha carbon" }
-  if atom == backbone_nitrogen { return "Backbone nitrogen" }
-  "{structure.atoms[atom].label} {atom - backbone_nitrogen}"
-}
-
-pub fn bond_name(structure: Structure, bond: Bond) -> Text {
-  kind = if bond.order == double { "Double" } else { "Single" }
-  "{kind} bond from {atom_name(structure, bond.from)} to {atom_name(structure, bond.to)}"
 }
 
 // Says why a command was refused, or else what can be done next.

@@ -1,7 +1,9 @@
 // Two side chains next to each other, with their differences marked.
-import ../chemistry/comparison { Comparison }
+import ../chemistry/acids { Acid }
+import ../chemistry/comparison { Comparison, compare }
 import ../chemistry/difference { Difference, describe }
 import ../drawing/sketch { Sketch }
+import ../learning/pair { Pair }
 import ./molecule { Molecule, frame_for }
 
 // `subject` is what the sentence underneath calls the first of the two. If `is_even`, neither is a
@@ -52,4 +54,19 @@ view RingKey(difference: Difference) {
       if has_green { <li class="green">"Green ring: belongs there"</li> }
     </ul>
   }
+}
+
+// `sketch` is one of `acid`'s drawings.
+pub view EvenContrast(acid: Acid, sketch: Sketch, other: Acid) {
+  <Contrast
+    sketch={sketch}
+    caption={acid.label}
+    subject={acid.label}
+    comparison={compare(sketch.structure, other)}
+    is_even={true}
+  />
+}
+
+pub view PairContrast(pair: Pair) {
+  <EvenContrast acid={pair.first} sketch={Sketch.of_acid(pair.first)} other={pair.second}/>
 }

@@ -6,8 +6,8 @@ import ../learning/answer { Question }
 import ../learning/round { Attempt, Round }
 import ../session
 import ./board { Board, Guidance }
+import ./drill_report { DrillReports }
 import ./presses
-import ./report { Reports }
 import ./scoreboard { Scoreboard }
 import ./toolbar { Toolbar }
 
@@ -20,7 +20,7 @@ pub view Drill() {
 
   <div class.with-aside={not is_ranking}>
     if session.answers is some(answers) {
-      <div><Reports answers={answers}/></div>
+      <div><DrillReports answers={answers}/></div>
     } else {
       <Workbench round={session.round}/>
     }

@@ -1,11 +1,9 @@
 // The pairs that the learner has confused, with what sets each apart.
-import ../chemistry/acids { Acid }
 import ../chemistry/comparison { compare }
-import ../drawing/sketch { Sketch }
 import ../learning/pair { Pair }
 import ../learning/schedule { Topic }
 import ../session
-import ./contrast { Contrast }
+import ./contrast { PairContrast }
 
 pub view MixUps(on.practice: Topic) {
   live pairs = session.progress.confused_pairs()
@@ -50,19 +48,4 @@ view MixUp(pair: Pair, on.practice) {
       </button>
     </footer>
   </article>
-}
-
-pub view PairContrast(pair: Pair) {
-  <EvenContrast acid={pair.first} sketch={Sketch.of_acid(pair.first)} other={pair.second}/>
-}
-
-// `sketch` is one of `acid`'s drawings.
-pub view EvenContrast(acid: Acid, sketch: Sketch, other: Acid) {
-  <Contrast
-    sketch={sketch}
-    caption={acid.label}
-    subject={acid.label}
-    comparison={compare(sketch.structure, other)}
-    is_even={true}
-  />
 }

@@ -1,18 +1,17 @@
 // The Name it screen, which draws a side chain at an odd angle and asks what it is.
 import widgets/shortcuts
 import ../chemistry/acids { Acid }
-import ../chemistry/structure { Structure }
 import ../drawing/sketch { Sketch }
 import ../learning/schedule { Topic }
 import ../naming/question { Picture }
 import ../naming/run { Run }
 import ../quiz
 import ../session
-import ./board { bond_name }
 import ./keys { name_keys }
 import ./molecule { Molecule, frame_for, posed_frames }
+import ./naming_report { NamingReports }
 import ./presses
-import ./report { NamingReports }
+import ./spoken { atoms_and_bonds }
 
 var listener = shortcuts.Listener()
 
@@ -129,10 +128,4 @@ view Summary(run: Run, on.practice: Acid) {
       </ul>
     }
   </div>
-}
-
-// All that a screen reader is told of a picture.
-pub fn atoms_and_bonds(structure: Structure) -> Text {
-  if structure.bonds.is_empty() { return "Alpha carbon, with no atom beyond the backbone." }
-  structure.bonds.map(bond => "{bond_name(structure, bond)}.").join(" ")
 }

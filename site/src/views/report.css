@@ -21,10 +21,6 @@ hgroup { text-align: center; text-wrap: balance }
 h2 { color: var(--verdict); font: 700 clamp(1.5rem, 5vw, 2.1rem) / 1.15 var(--font-heading) }
 hgroup p { margin-top: 0.3rem }
 .right .portrait { animation: cheer 0.6s ease-out; transform-origin: bottom }
-.lore { align-self: center; padding: 0.6rem 1rem; border-radius: 0.7rem; background: var(--paper); font-size: 0.95rem }
-
-.nearest { flex: 1 1 17rem }
-h3 { font-size: 0.95rem }
 
 .onward { position: sticky; bottom: 0; display: flex; justify-content: center; padding: 0.75rem; background: linear-gradient(transparent, var(--paper) 45%) }
 .onward :global(button) { width: 14rem; height: 2.75rem }

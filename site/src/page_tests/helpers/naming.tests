@@ -2,7 +2,7 @@
 import test_tabs { BrowserTab, css }
 import ../../chemistry/acids { Acid }
 import ../../naming/question { another }
-import ../../views/name_it { atoms_and_bonds }
+import ../../views/spoken { atoms_and_bonds }
 
 // Works out what the question draws, from left to right, by what a screen reader is told.
 pub fn drawn(tab: BrowserTab) -> List<Acid> {
