@@ -1,5 +1,6 @@
 // Keeps a growing side chain in view, and moves no more than it has to.
 import ../chemistry/structure { backbone_size }
+import ./layout { ribbon_ends, ribbon_radius }
 import ./point { Frame, Point }
 
 // A stage's origin is at the middle of its bottom edge.
@@ -9,13 +10,20 @@ pub const stage_height = 5.8
 // In a close-up the backbone nearly fills the stage's width.
 const close_up_zoom = 1.45
 
+// The room that's kept around the middle of each atom, which is enough for its glow.
+const margin = 0.55
+
+// These keep the backbone in view. With the margin they reach just to the ribbon's outer edges, so
+// that a close-up can fill the stage's width, and a little below its foot.
+const backbone_reach = ribbon_ends[1].x + ribbon_radius - margin
+const backbone_corners = [Point { x: backbone_reach, y: 0.7 }, Point { x: -backbone_reach, y: 0.7 }]
+
 // A point of the drawing is on the stage at `offset + zoom * point`. Each atom is drawn `swell`
 // times as large as the zoom alone would make it.
 pub data Camera { offset: Point, zoom: F64, swell: F64 }
 
 pub fn Camera.showing(points: [Point], is_close_up: Bool = false) -> Camera {
-  ribbon_ends = [Point { x: 1.31, y: 0.7 }, Point { x: -1.31, y: 0.7 }]
-  frame = Frame.around(points.list() + ribbon_ends.list(), 0.55)
+  frame = Frame.around(points.list() + backbone_corners.list(), margin)
   most_zoom = if is_close_up { close_up_zoom } else { 1.0 }
   zoom = min(most_zoom, min(stage_width / frame.width(), stage_height / frame.height()))
   too_far_left = max(0.0, -stage_width / 2.0 - frame.left * zoom)

@@ -6,7 +6,11 @@ import ./point { Point, full_turn }
 pub const alpha_point = Point { x: 0.0, y: 0.0 }
 pub const nitrogen_point = Point { x: -0.866, y: 0.5 }
 pub const carbonyl_point = Point { x: 0.866, y: 0.5 }
+
+// The ribbon's middle line ends at these, and it's drawn this far to each side of that line.
 pub const ribbon_ends = [Point { x: -1.5, y: 0.72 }, Point { x: 1.5, y: 0.72 }]
+pub const ribbon_radius = 0.36
+
 const left_of_arch = Point { x: -1.7, y: 0.8 }
 const under_arch = Point { x: 0.0, y: 1.0 }
 const scenery = [carbonyl_point, left_of_arch, under_arch, Point { x: 1.7, y: 0.8 }]
