@@ -34,13 +34,33 @@ h1, h2, h3, p, figure { margin: 0 }
 .with-aside > aside { padding: 1rem }
 aside h2 { font-size: 1rem }
 
-/* The board takes whatever height the window has left, so that the buttons stay in view. */
+/*
+ * The board takes whatever height the window has left, so that the buttons stay in view. What's
+ * around it was measured in Chromium, so measure again if any of those parts changes its height.
+ */
 .workbench {
-  --board-height: clamp(16rem, 100dvh - 21.5rem, 34rem);
+  /* The masthead is 4.1rem, the prompt 4.6, the guidance 1.4, the tools 5.8, Check's row 3.3 and the page's foot 2. */
+  --around-board: 21.5rem;
+  --for-pair: 0rem;
+  --for-fingers: 0rem;
+
+  /* These two are a matter of taste. A shorter window scrolls, and a taller one has room to spare. */
+  --least-board: 16rem;
+  --most-board: 34rem;
+
+  --board-height: clamp(
+    var(--least-board),
+    100dvh - var(--around-board) - var(--for-pair) - var(--for-fingers),
+    var(--most-board)
+  );
+
   background-image: radial-gradient(var(--border) 1px, transparent 1.2px);
   background-size: 1.4rem 1.4rem;
   overflow: clip;
 }
+
+/* A pair has a notice above its boards and a gap below them. They're narrower, so they can be shorter. */
+.workbench.pair { --for-pair: 2.5rem; --least-board: 15rem; --most-board: 32rem }
 
 .prompt { padding: 0.9rem 0.5rem 0; text-align: center }
 .prompt p { color: var(--muted-foreground); font-size: 0.9rem }
@@ -52,9 +72,18 @@ aside h2 { font-size: 1rem }
 
 @media (max-width: 40rem) {
   .page { padding-inline: 0.625rem }
-  .workbench { --board-height: clamp(14rem, 100dvh - 26rem, 30rem) }
   .masthead { padding: 0.25rem 0 0.6rem }
   .masthead [role="tablist"] { order: 1; width: 100% }
+}
+
+/* The tabs, the guidance and the tools each take a second row, which adds 6rem. Most of the page's foot is given up. */
+@media (max-width: 40rem) {
+  .workbench, .workbench.pair { --around-board: 26rem; --least-board: 14rem; --most-board: 30rem }
+}
+
+/* For a finger the look makes the masthead 1.5rem taller, and Check's row 0.75. Free build has no such row, so it has the room. */
+@media (max-width: 40rem) and (pointer: coarse) {
+  .workbench.round { --for-fingers: 2.25rem }
 }
 
 @media (max-width: 23rem) {

@@ -1,9 +1,10 @@
-/* The boards give up whatever room a clue needs. They share a row, so a pair's are one size. */
+/* The boards give up whatever room a clue needs. They share a row, so a pair's are one size. style.css sets --board-height. */
 .seats {
+  --prompt-height: 4.6rem;
   display: grid;
   grid-template-rows: auto auto minmax(0, 1fr);
   grid-auto-columns: minmax(0, 1fr);
-  height: calc(var(--board-height) + 4.6rem);
+  height: calc(var(--board-height) + var(--prompt-height));
 }
 
 .seat { position: relative; display: grid; grid-row: 1 / -1; grid-template: subgrid / minmax(0, 1fr) }
@@ -55,7 +56,6 @@
   line-height: 1.1rem;
 }
 
-.pair { --board-height: clamp(15rem, 100dvh - 24rem, 32rem) }
 .pair-notice { padding: 0.45rem; color: var(--near); font-size: 0.9rem; font-weight: 600; text-align: center }
 .pair .seats { column-gap: 0.5rem; padding: 0 0.5rem 0.35rem }
 .pair .seat { border: 2px dashed var(--border); border-radius: 0.8rem; cursor: pointer }
@@ -77,14 +77,12 @@ footer :global(.primary) { flex: 0 100 9rem; margin-left: auto }
 }
 
 @media (max-width: 40rem) {
-  .pair { --board-height: clamp(14rem, 100dvh - 28.5rem, 30rem) }
-
   /* A long clue on a short screen makes the page taller, and not the atoms smaller. */
   .pair .seats {
     grid-template-rows: auto auto minmax(min(11rem, 45vw), 1fr);
     column-gap: 0.25rem;
     height: auto;
-    min-height: calc(var(--board-height) + 4.6rem);
+    min-height: calc(var(--board-height) + var(--prompt-height));
     padding-inline: 0.25rem;
   }
 
@@ -94,12 +92,6 @@ footer :global(.primary) { flex: 0 100 9rem; margin-left: auto }
   .pair .prompt p, .pair .clue, .pair-notice { font-size: 0.75rem }
   footer .ghost { padding-inline: 0.35rem }
   .pair .prompt small { display: block; font-size: 0.8rem }
-}
-
-/* For a finger the look makes the masthead and the footer 2.25rem taller in all, which the boards give up. */
-@media (max-width: 40rem) and (pointer: coarse) {
-  .workbench { --board-height: clamp(14rem, 100dvh - 28.25rem, 30rem) }
-  .pair { --board-height: clamp(14rem, 100dvh - 30.75rem, 30rem) }
 }
 
 @media (max-width: 23rem) {

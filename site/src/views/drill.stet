@@ -29,7 +29,7 @@ pub view Drill() {
 }
 
 view Workbench(round: Round) {
-  <section class="workbench panel" class.pair={round.is_pair()}>
+  <section class="workbench round panel" class.pair={round.is_pair()}>
     if round.is_pair() {
       <p class="pair-notice">"You've mixed these two up. Build them side by side."</p>
     }
