@@ -130,14 +130,7 @@ fn moved_atom(a: Structure, b: Structure) -> (Int, Int)? {
 fn has_one_neighbor(structure: Structure, atom: Int) -> Bool {
   claim result == is_tip(structure, atom)
 
-  neighbors = structure.neighbors(atom)
-  prove if neighbors.size > 1 {
-    neighbors[0] != neighbors[1]
-      and structure.order(atom, neighbors[0]) != unbonded
-      and structure.order(atom, neighbors[1]) != unbonded
-  }
-
-  neighbors.size == 1
+  structure.neighbors(atom).size == 1
 }
 
 // Returns an atom of `a` that should trade places with a carbon, and where it belongs in `b`.
